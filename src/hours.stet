@@ -1,0 +1,11 @@
+// The hours that the log is kept in. They're hours of UTC, so that none is skipped or repeated when
+// the clocks change.
+
+// A count of hours since the start of 1970.
+pub type Hour = Int
+
+pub fn containing(moment: Moment) -> Hour { moment.seconds().floor_div(3600) }
+
+pub fn start(hour: Hour) -> Moment { Moment.from_seconds(hour * 3600) }
+
+expect containing(start(5)) == 5 and containing(start(5) - 1us) == 4
