@@ -1,0 +1,116 @@
+import clock { FakeClock, FakeRandom }
+import system { Disks, FakeDisk, FakeLog }
+import unix { FakeWatch }
+import ./leftover { Work }
+
+fn office() -> FakeDisk {
+  var disk = FakeDisk.new()
+  for path in ["share/finance/old", "share/hr/old", "log/lock"] { disk.files[path] = [0; 9] }
+  disk.time = 0  // These files were last changed long ago.
+  disk
+}
+
+with Fs, Disk, Disks, FileInfo, FileControl = office(),
+  Watch = FakeWatch.new(),
+  Clock = FakeClock.new(),
+  Random = FakeRandom.new(),
+  Log = FakeLog.new()
+
+fn pause(time: Duration) { _ = tasks.sleep(time) }
+
+// Runs the watcher while people work, and stops it as soon as they've finished.
+fn watch_while<E>(work: concurrent fn() fails E) {
+  tasks.cancel_when(
+    () => run("share", "log"),
+    () => {
+      pause(1s)
+      work() catch _ { panic("the work failed") }
+    },
+  )
+}
+
+fn save(path: Str, size: Size) {
+  share: Path = "share"
+  io.save(share.inside(path) else panic("a plain path"), List.filled(size, u8(0)))
+}
+
+fn entries() -> List<journal.Entry> {
+  journal.logged_hours("log").flat_map(hour => journal.read("log", hour))
+}
+
+fn batches() -> List<Batch> {
+  entries().filter_map(e => if e is :watched(b) { b } else { none })
+}
+
+fn work_seen() -> Work {
+  leftover.work_after(batches().flat_map(batch => batch.changes))
+}
+
+test "fifty saves, each by way of a temporary file, leave one file at its last size" {
+  watch_while(
+    () => for i in 0..50 {
+      save("hr/rota", 100 - i)
+      pause(7s)
+    }
+  )
+  expect work_seen() == Work { files: 1, bytes: 51 }
+}
+
+test "a renamed folder's files count under their new names only" {
+  watch_while(() => {
+    io.make_folders("share/hr/draft")
+    save("hr/draft/a", 5)
+    pause(each(0s, 2m))
+    io.rename("share/hr/draft", "share/hr/final")
+  })
+
+  expect work_seen() == Work { files: 1, bytes: 5 }
+}
+
+test "new permissions aren't a change" {
+  watch_while(() => Watch.after(0s, :metadata_changed, "share/hr/old"))
+  expect work_seen() == Work {}
+}
+
+test "batches follow on without a gap, and each hour's first one names the teams" {
+  watch_while(() => pause(2h))
+  all = batches()
+  for i in 1..all.size {
+    expect all[i].from == all[i - 1].to
+    expect (all[i].teams == ["finance", "hr"]) == (all[i].from == all[i].from.round_down(1h))
+  }
+
+  expect all[all.size - 1].to - all[0].from >= 2h
+}
+
+test "an overflow is logged, and watching goes on" {
+  watch_while(() => {
+    pause(5m)
+    Watch.emit(-1, :events_lost, false, 0, [])
+    pause(1s)
+    save("hr/a", 3)
+  })
+
+  expect entries().has(:lost(Loss { cause: :overflow })) and work_seen().files == 1
+}
+
+test "running out of watches is a loss" {
+  watch_while(() => {
+    Fs.max_watches = 3
+    io.make_folders("share/hr/new")
+    pause(5m)
+  })
+
+  expect entries().has(:lost(Loss { cause: :watch_failed }))
+}
+
+test "the watcher stops if the share goes, or if it can't keep its log" {
+  expect watch_while(() => {
+    io.remove_tree("share")
+    pause(5m)
+  }) fails ShareGone {}
+
+  io.make_folders("share/hr")
+  Fs.free_bytes = 0
+  expect watch_while(() => pause(5m)) fails io.Error { reason: :full, .. }
+}

@@ -1,0 +1,54 @@
+#!/bin/sh
+# Runs the built watcher, $PROGRAM, against the real kernel. It starts in an empty folder.
+set -eu
+
+# wait_for TEST...: waits up to thirty seconds for the test to pass.
+wait_for() {
+  for _ in $(seq 300); do
+    if "$@"; then return; fi
+    sleep 0.1
+  done
+  echo "still not true: $*"
+  exit 1
+}
+
+# start LOG: starts a watcher, and waits until it's watching.
+start() {
+  "$PROGRAM" watch share --log "$1" 2> "$1.err" &
+  watcher=$!
+  wait_for grep -qs watching "$1.err"
+}
+
+stop() {
+  kill -TERM "$watcher"
+  wait "$watcher"
+}
+
+# expect_in FILE TEXT
+expect_in() {
+  grep -qF -- "$2" "$1" || { echo "expected '$2' in $1, but got: $(head -c 2000 "$1")"; exit 1; }
+}
+
+watcher=
+trap 'kill -KILL $watcher 2> /dev/null || true' EXIT
+mkdir -p share/hr share/tax
+
+start saves
+for size in $(seq 50); do head -c "$size" /dev/zero > share/hr/rota; done
+stop
+cat saves/*.jsonl > out
+expect_in out '{"path":"hr/rota","size":50}'
+
+# While the watcher is frozen, there are more events than the kernel will queue. Two files take
+# turns, since the kernel merges an event with the one before it.
+start flood
+kill -STOP "$watcher"
+for _ in $(seq "$(cat /proc/sys/fs/inotify/max_queued_events)"); do
+  echo >&3
+  echo >&4
+done 3> share/hr/a 4> share/hr/b
+kill -CONT "$watcher"
+wait_for grep -q 'events were lost' flood.err
+stop
+cat flood/*.jsonl > out
+expect_in out '"cause":"overflow"'
