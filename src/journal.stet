@@ -22,6 +22,7 @@ pub data Batch {
   to: Moment,
   teams: List<Text>? = none,  // only given if it's the first batch of an hour, or they've changed
   changes: List<Change> = [],
+  unseen: List<Text> = [],  // the paths whose changes couldn't be seen
 }
 
 // Events were lost at some time in the hour, and they could have been any team's.

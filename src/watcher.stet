@@ -1,6 +1,8 @@
 // The loop that reads the kernel's events, measures the files, and adds to the log.
+import file_trees
 import file_watch
 import io
+import system
 import tasks
 import unix
 import ./hours
@@ -17,6 +19,7 @@ type Watcher {
   tree: file_watch.TreeWatch,
   from: Moment,  // when the pending batch began
   pending: Pending = Pending {},
+  unreadable: Set<Text> = Set(),  // the folders that the kernel won't report on
   logged_teams: (hours.Hour, List<Text>)? = none,
 }
 
@@ -24,6 +27,7 @@ type Watcher {
 pub fn run(share: Path, log: Path) {
   tree = file_watch.watch_tree(share, [])
   var watcher = Watcher { share, log, tree, from: Clock.now() }
+  watcher.find_unreadable()
   Log.line("watching the folders of {watcher.list_teams().size} teams")
 
   while not tasks.is_canceled() {
@@ -54,10 +58,57 @@ fn Watcher.read_events(edit self, wait: Duration) {
   }
 
   for change in changes {
-    if change.kind is :watch_ended { fail ShareGone {} }
-    if change.kind is :events_lost { @log_loss(began, :overflow) }
-    @pending.note(change)
+    if change.is_folder and is_too_deep(change.name) { @add_unreadable(change.name) }
+    match change.kind {
+      :watch_ended => fail ShareGone {}
+      :events_lost => {
+        @log_loss(began, :overflow)
+        @find_unreadable()
+      }
+      :unreadable => @add_unreadable(change.name)
+      else => @pending.note(change)
+    }
   }
+}
+
+// Linux can't watch a folder whose whole path is over 4,095 bytes, and the watch skips it without a
+// word. This leaves room for the share's own path.
+fn is_too_deep(folder: [u8]) -> Bool { folder.size > 3072 }
+
+// The watch says when an unreadable folder arrives, but not that one was there all along.
+fn Watcher.find_unreadable(edit self) {
+  file_trees.walk("{@share}/.", entry => {
+    path = entry.relative_path
+    if entry.event is :failed(_) or (entry.event is :found(:folder) and is_too_deep(path)) {
+      @add_unreadable(path)
+      return :skip
+    }
+
+    :enter
+  })
+}
+
+fn Watcher.add_unreadable(edit self, name: [u8]) {
+  folder = system.decode_file_name(name)
+  if @unreadable.add(folder) {
+    Log.line("can't watch {folder}, so its team's hours are unknown")
+  }
+}
+
+fn in_share(share: Path, path: Str) -> Path {
+  if path == "" {
+    share
+  } else {
+    share.inside(path) else panic("the kernel gives plain paths")
+  }
+}
+
+fn is_still_unreadable(share: Path, folder: Str) -> Bool {
+  _ = io.list_names(in_share(share, folder)) catch e {
+    return e.reason is not :missing | :not_folder
+  }
+
+  is_too_deep(folder)
 }
 
 fn Watcher.log_loss(self, began: Moment, cause: Cause) {
@@ -75,10 +126,13 @@ fn Watcher.end_batch(edit self) {
 
   hour = hours.containing(@from)
   teams = (hour, @list_teams())
-  var batch = Batch { from: @from, to: cut.to, changes: @measure() }
+  var batch = Batch { from: @from, to: cut.to, unseen: @unreadable.keys() }
+  @measure(edit batch)
   if @logged_teams != teams { batch.teams = teams.1 }
   journal.add(@log, hour, :watched(batch))
   (@from, @pending, @logged_teams) = (cut.next_from, Pending {}, teams)
+  share = @share
+  @unreadable.retain(folder => is_still_unreadable(share, folder))
 }
 
 fn Watcher.list_teams(self) -> List<Text> {
@@ -87,10 +141,18 @@ fn Watcher.list_teams(self) -> List<Text> {
 
 // Looks at each pending file as it is now. The removals come first, since whatever is there now was
 // put there after them.
-fn Watcher.measure(self) -> List<Change> {
+fn Watcher.measure(self, edit batch: Batch) {
   var removals = @pending.removed_folders.map(path => Change { path }), saves = List<Change>()
   for path, touch in @pending.files {
-    found = io.stat_no_follow(@share.inside(path) else panic("the kernel gave a plain path"))
+    found = io.stat_no_follow(in_share(@share, path)) catch e {
+      if e.reason is not :not_folder {
+        batch.unseen.push(path)
+        continue
+      }
+
+      none
+    }
+
     if found is some(file) and file.kind != :folder {
       if touch is :metadata and file.modified.moment() < @from - 2s { continue }
       saves.push(Change { path, size: FileSize(file.size) })
@@ -99,5 +161,5 @@ fn Watcher.measure(self) -> List<Change> {
     }
   }
 
-  removals + saves
+  batch.changes = removals + saves
 }

@@ -1,4 +1,5 @@
 import clock { FakeClock, FakeRandom }
+import file_details
 import system { Disks, FakeDisk, FakeLog }
 import unix { FakeWatch }
 import ./leftover { Work }
@@ -113,4 +114,57 @@ test "the watcher stops if the share goes, or if it can't keep its log" {
   io.make_folders("share/hr")
   Fs.free_bytes = 0
   expect watch_while(() => pause(5m)) fails io.Error { reason: :full, .. }
+}
+
+test "a folder is unseen for as long as it can't be read" {
+  arrives_later = each(false, true)
+  first_place: Path = if arrives_later { "elsewhere" } else { "share/hr/private" }
+  io.make_folders(first_place)
+  file_details.chmod(first_place, 0o300)
+  watch_while(() => {
+    if arrives_later { io.rename(first_place, "share/hr/private") }
+    pause(130s)
+    file_details.chmod("share/hr/private", 0o700)
+    pause(1m)
+    save("hr/private/a", 3)
+  })
+
+  expect batches().map(batch => batch.unseen.join(" "))
+    == ["hr/private", "hr/private", "hr/private", ""]
+  expect work_seen().files == 1
+}
+
+test "a file that can't be measured is unseen, and isn't taken for removed" {
+  watch_while(() => {
+    save("hr/a", 3)
+    Fs.denied = ["share/hr/a"]
+  })
+
+  expect batches()[0].unseen == ["hr/a"]
+}
+
+test "a file whose folder has given way to a file is gone" {
+  watch_while(() => {
+    io.make_folders("share/hr/x")
+    pause(1s)
+    save("hr/x/a", 3)
+    pause(1s)
+    io.remove_tree("share/hr/x")
+    save("hr/x", 4)
+  })
+
+  expect work_seen() == Work { files: 1, bytes: 4 } and batches()[0].unseen.is_empty()
+}
+
+test "a folder that's locked after it was watched still reports its changes" {
+  io.make_folders("share/hr/private")
+  watch_while(() => {
+    file_details.chmod("share/hr/private", 0)
+
+    // `Watch.after` can't look into a locked folder, so this names its watch, which is the third.
+    Watch.emit(3, :written, false, 0, "a")
+    pause(2s)
+  })
+
+  expect batches()[0].unseen == ["hr/private/a"]
 }

@@ -52,3 +52,14 @@ wait_for grep -q 'events were lost' flood.err
 stop
 cat flood/*.jsonl > out
 expect_in out '"cause":"overflow"'
+
+# A folder can be too deep for Linux to watch, whether it's new or was there at the start.
+start deep
+(cd share/tax && for _ in $(seq 25); do name=$(printf %0200d 0); mkdir "$name"; cd -P "$name"; done)
+stop
+start still_deep
+stop
+for log in deep still_deep; do
+  cat "$log"/*.jsonl > out
+  expect_in out '"unseen":["tax/000'
+done
