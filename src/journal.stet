@@ -31,6 +31,7 @@ pub data Loss { cause: Cause }
 pub table Cause | description: Str {
   overflow      | "the kernel's queue overflowed"
   watch_failed  | "the watch failed"
+  remounted     | "a disk was mounted or unmounted"
   damaged_log   | "the log is damaged"
 }
 

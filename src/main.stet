@@ -33,7 +33,7 @@ fn watch(share: Path, options: Watch) -> u8 {
 
   _ = sockets.until_signal([:int, :term, :hup], 30s, () => watcher.run(share, log)) catch e {
     return match e {
-      watcher.ShareGone(_) => io.report(1, "moving-hour: the share was removed, moved or unmounted")
+      watcher.Problem(problem) => io.report(1, "moving-hour: {problem.message}")
       io.Error(error) => fail error
     }
   }

@@ -2,7 +2,8 @@
 import server/scenarios { CommandResult, run_command, start_command, wait }
 
 fn with_office(scene: fn()) {
-  scenarios.run(main, autostart: false, files: [("share/hr/a", ""), ("share/tax/b", "")], scene)
+  files = [("share/hr/a", ""), ("share/tax/b", ""), ("/proc/self/mounts", "")]
+  scenarios.run(main, autostart: false, files: files.map(x => (x.0, x.1.bytes)), scene)
 }
 
 test "only one watcher may use a log, and SIGTERM stops it cleanly" with scenarios {

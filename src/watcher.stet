@@ -8,15 +8,19 @@ import unix
 import ./hours
 import ./journal { Batch, Cause, Loss }
 import ./leftover { Change, FileSize }
+import ./mounts { Mounts }
 import ./recorder { Pending }
 
-// The share's folder was removed, moved or unmounted.
-pub data ShareGone {}
+pub table Problem | message: LogLine {
+  share_gone      | "the share was removed, moved or unmounted"
+  share_remote    | "the share is mounted from another machine, so watch it there"
+}
 
 type Watcher {
   share: Path,
   log: Path,
   tree: file_watch.TreeWatch,
+  mounts: Mounts,
   from: Moment,  // when the pending batch began
   pending: Pending = Pending {},
   unreadable: Set<Text> = Set(),  // the folders that the kernel won't report on
@@ -25,8 +29,9 @@ type Watcher {
 
 // Watches until the task is canceled.
 pub fn run(share: Path, log: Path) {
+  mounted = read_mounts(share)
   tree = file_watch.watch_tree(share, [])
-  var watcher = Watcher { share, log, tree, from: Clock.now() }
+  var watcher = Watcher { share, log, tree, mounts: mounted, from: Clock.now() }
   watcher.find_unreadable()
   Log.line("watching the folders of {watcher.list_teams().size} teams")
 
@@ -45,10 +50,25 @@ pub fn run(share: Path, log: Path) {
   })
 }
 
+fn read_mounts(share: Path) -> Mounts {
+  found = mounts.of_share(io.read("/proc/self/mounts"), io.real_path(share))
+  if found.is_remote { fail Problem.share_remote }
+  found
+}
+
+// Linux doesn't report a mount, or the changes on it until it's watched.
+fn Watcher.check_mounts(edit self) {
+  mounted = read_mounts(@share)
+  if mounted == @mounts { return }
+  @log_loss(@from, :remounted)
+  @mounts = mounted
+  @tree.rescan()
+}
+
 fn Watcher.read_events(edit self, wait: Duration) {
   began = Clock.now()
   changes = tasks.limit_waits(max(wait, 1ms), () => @tree.next() else []) catch e {
-    if e.reason is :closed { fail ShareGone {} }
+    if e.reason is :closed { fail Problem.share_gone }
 
     // The next call tries again, as it should if the system was only short of watches.
     Log.line("the watch failed: {e}")
@@ -60,7 +80,7 @@ fn Watcher.read_events(edit self, wait: Duration) {
   for change in changes {
     if change.is_folder and is_too_deep(change.name) { @add_unreadable(change.name) }
     match change.kind {
-      :watch_ended => fail ShareGone {}
+      :watch_ended => fail Problem.share_gone
       :events_lost => {
         @log_loss(began, :overflow)
         @find_unreadable()
@@ -121,12 +141,14 @@ fn Watcher.log_loss(self, began: Moment, cause: Cause) {
 }
 
 fn Watcher.end_batch(edit self) {
+  @check_mounts()
   cut = recorder.cut(@from, Clock.now())
   if cut.next_from != cut.to { Log.line("the watcher was held up, or the clock was set") }
 
   hour = hours.containing(@from)
   teams = (hour, @list_teams())
-  var batch = Batch { from: @from, to: cut.to, unseen: @unreadable.keys() }
+  unseen = @unreadable.keys() + @mounts.remote_folders()
+  var batch = Batch { from: @from, to: cut.to, unseen }
   @measure(edit batch)
   if @logged_teams != teams { batch.teams = teams.1 }
   journal.add(@log, hour, :watched(batch))

@@ -7,6 +7,7 @@ import ./leftover { Work }
 fn office() -> FakeDisk {
   var disk = FakeDisk.new()
   for path in ["share/finance/old", "share/hr/old", "log/lock"] { disk.files[path] = [0; 9] }
+  disk.files["/proc/self/mounts"] = []
   disk.time = 0  // These files were last changed long ago.
   disk
 }
@@ -109,7 +110,7 @@ test "the watcher stops if the share goes, or if it can't keep its log" {
   expect watch_while(() => {
     io.remove_tree("share")
     pause(5m)
-  }) fails ShareGone {}
+  }) fails Problem.share_gone
 
   io.make_folders("share/hr")
   Fs.free_bytes = 0
@@ -167,4 +168,24 @@ test "a folder that's locked after it was watched still reports its changes" {
   })
 
   expect batches()[0].unseen == ["hr/private/a"]
+}
+
+fn mount_remote(place: Str) {
+  Fs.files["/proc/self/mounts"] = concat(["pc:/x {place} nfs rw 0 0"])
+}
+
+test "a share on another machine is refused" {
+  mount_remote("/here")
+  expect watch_while(() => pause(1s)) fails Problem.share_remote
+}
+
+test "a mount is a loss, and if it's remote, its folder is unseen from then on" {
+  watch_while(() => {
+    pause(1m)
+    mount_remote("/here/share/hr/scans")
+    pause(1m)
+  })
+
+  expect entries().has(:lost(Loss { cause: :remounted }))
+  expect batches().map(batch => batch.unseen.join(" ")) == ["", "hr/scans", "hr/scans"]
 }

@@ -1,0 +1,21 @@
+const mount_table = """
+  files:/all /srv/remote nfs4 rw 0 0
+  /dev/sda1 / ext4 rw 0 0
+  /dev/sdb1 /srv/share/hr xfs rw 0 0
+  //pc/scans /srv/share/tax/new\\040scans cifs rw 0 0
+  //pc/other /srv/shared cifs rw 0 0
+  """
+
+test "the mounts inside a share are found" {
+  expect of_share(mount_table, "/srv/share") == Mounts {
+    inside: [
+      Mount { path: "hr", is_remote: false },
+      Mount { path: "tax/new scans", is_remote: true },
+    ],
+  }
+}
+
+test "a share is remote if the nearest mount above it is" {
+  expect of_share(mount_table, each("/srv/remote", "/srv/remote/teams")).is_remote
+  expect not of_share(mount_table, each("/srv/remoter", "/")).is_remote
+}
