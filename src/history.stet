@@ -1,0 +1,71 @@
+// The log, read into memory and arranged by team.
+import ./coverage { Status }
+import ./hours { Hour }
+import ./journal { Batch, Entry }
+import ./leftover { Change }
+import ./teams
+
+pub type Team {
+  pub readonly name: Text,
+  statuses: Map<Hour, Status> = Map(),
+  changes: List<Change> = [],     // oldest first
+  change_hours: List<Hour> = [],  // the hour of each change
+}
+
+pub fn Team.status(self, hour: Hour) -> Status { @statuses.get(hour) else :unwatched }
+
+// The changes from the start of one hour to the start of another.
+pub fn Team.changes_in(self, from: Hour, to: Hour) -> [Change] {
+  require from <= to
+
+  @changes[@change_hours.partition_point(h => h < from)..@change_hours.partition_point(h => h < to)]
+}
+
+pub type History {
+  pub readonly teams: List<Team>,
+  pub readonly hours: List<Hour> = [],  // those that are in the log, oldest first
+}
+
+pub fn History.new(names: [Text]) -> History { History { teams: names.map(name => Team { name }) } }
+
+pub fn History.add_hour(edit self, hour: Hour, take entries: List<Entry>) {
+  require if @hours.last() is some(latest) { latest < hour }
+
+  @hours.push(hour)
+  var positions = Map<Text, Size>()
+  for at, edit team in @teams {
+    team.statuses[hour] = coverage.status(entries, hour, team.name)
+    positions[team.name] = at
+  }
+
+  for entry in take entries {
+    :watched(batch) = take entry else continue
+    for change in take batch.changes {
+      // A team whose folder has since gone has nothing to move.
+      edit team = @teams[positions.get(teams.of(change.path)) else continue]
+      team.changes.push(change)
+      team.change_hours.push(hour)
+    }
+  }
+}
+
+pub data NoTeams {}
+
+// Reads the hours that begin at `since` or later, for the teams that had a folder most recently.
+pub fn load(log: Path, since: Moment?) -> History {
+  wanted = journal.logged_hours(log).filter(hour => hours.start(hour) >= (since else return true))
+  var history = History.new(latest_teams(log, wanted))
+  if history.teams.is_empty() { fail NoTeams {} }
+  for hour in wanted { history.add_hour(hour, journal.read(log, hour)) }
+  history
+}
+
+fn latest_teams(log: Path, logged: [Hour]) -> List<Text> {
+  for hour in reverse logged {
+    for entry in reverse journal.read(log, hour) {
+      if entry is :watched(Batch { teams: some(names), .. }) { return names }
+    }
+  }
+
+  []
+}

@@ -1,0 +1,25 @@
+import io
+import system { FakeDisk }
+
+with Fs, Disk, FileInfo, FileControl = FakeDisk.new()
+
+fn log_hour(hour: Hour, names: [Text], paths: [Text]) {
+  io.make_folders("log")
+  from = hours.start(hour)
+  changes = paths.map(path => Change { path, size: 1 })
+  journal.add("log", hour, :watched(Batch { from, to: from + 1h, teams: names, changes }))
+}
+
+test "changes are sorted out by team and hour, for the teams that are there now" {
+  log_hour(1, ["hr", "old"], ["hr/a", "old/a"])
+  log_hour(2, ["hr", "tax"], ["hr/b", "tax/a", "hr/c"])
+  log_hour(4, ["hr", "tax"], ["hr/d"])
+
+  history = load("log", none)
+  [hr, tax] = history.teams else panic("there are two teams")
+  expect hr.changes_in(2, 4).map(change => change.path) == ["hr/b", "hr/c"]
+  expect hr.changes_in(0, 9).size == 4 and tax.changes_in(3, 9).is_empty()
+  expect [1, 2, 3].map(hour => tax.status(hour)) == [:unwatched, :seen, :unwatched]
+  expect load("log", hours.start(2)).hours == [2, 4]
+  expect load("log", hours.start(5)) fails NoTeams {}
+}
