@@ -2,5 +2,5 @@ stet 55 sha384:26ddffcae810c9e652173bd82c143449b901fbec22662ef3d37be99e9c436ea6b
 
 // All that this program may access. It can write to its log, and nowhere else.
 limits src/main.stet
-  may read args, /proc/self/mounts
+  may read args, /proc/self/mounts, /etc/localtime, /usr/share/zoneinfo
   may edit $--log

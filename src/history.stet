@@ -51,6 +51,10 @@ pub fn History.add_hour(edit self, hour: Hour, take entries: List<Entry>) {
 
 pub data NoTeams {}
 
+pub NoTeams is Shown {
+  fn text(self) -> LogLine { "the log has no teams yet" }
+}
+
 // Reads the hours that begin at `since` or later, for the teams that had a folder most recently.
 pub fn load(log: Path, since: Moment?) -> History {
   wanted = journal.logged_hours(log).filter(hour => hours.start(hour) >= (since else return true))

@@ -21,7 +21,7 @@ spec fn is_final_save(changes: [Change], at: Int) -> Bool {
 }
 
 // Returns the position of the last save of each file that's still there after `changes`.
-fn final_saves(changes: [Change]) -> List<Size> {
+pub fn final_saves(changes: [Change]) -> List<Size> {
   claim every at in 0..changes.size { result.has(at) == is_final_save(changes, at) }
   claim every at in result { at < changes.size }
   claim every i in 1..result.size { result[i] < result[i - 1] }

@@ -36,8 +36,8 @@ mkdir -p share/hr share/tax
 start saves
 for size in $(seq 50); do head -c "$size" /dev/zero > share/hr/rota; done
 stop
-cat saves/*.jsonl > out
-expect_in out '{"path":"hr/rota","size":50}'
+"$PROGRAM" hours --log saves --files > out
+expect_in out '50 B  hr/rota'
 
 # While the watcher is frozen, there are more events than the kernel will queue. Two files take
 # turns, since the kernel merges an event with the one before it.
@@ -50,8 +50,8 @@ done 3> share/hr/a 4> share/hr/b
 kill -CONT "$watcher"
 wait_for grep -q 'events were lost' flood.err
 stop
-cat flood/*.jsonl > out
-expect_in out '"cause":"overflow"'
+"$PROGRAM" hours --log flood > out
+expect_in out "tax: unknown, as the kernel's queue overflowed"
 
 # A folder can be too deep for Linux to watch, whether it's new or was there at the start.
 start deep
@@ -60,6 +60,6 @@ stop
 start still_deep
 stop
 for log in deep still_deep; do
-  cat "$log"/*.jsonl > out
-  expect_in out '"unseen":["tax/000'
+  "$PROGRAM" hours --log "$log" > out
+  expect_in out 'tax: unknown, as tax/000'
 done

@@ -1,0 +1,19 @@
+import ./samples
+
+test "each hour lists its distinct files, or says why it's unknown" {
+  var log = samples.idle(["hr", "tax"], "2027-02-01 08:00", "2027-02-01 13:00")
+  for size in 1..=50 { log.change("2027-02-01 09:10", "hr/rota", size) }
+  log.change("2027-02-01 09:20", "hr/odd\nname", 2030)
+  log.forget("2027-02-01 10:00")
+  log.overflow("2027-02-01 12:30")
+
+  expect by_hour(log.history(), Zone.new_utc(), true) == """
+    Mon 2027-02-01 09:00 UTC  hr: 2 files, 2.1 kB
+            50 B  hr/rota
+          2.0 kB  hr/odd\u{fffd}name
+    Mon 2027-02-01 10:00 UTC  unknown: not watched for 1 hour
+    Mon 2027-02-01 12:00 UTC  hr: unknown, as the kernel's queue overflowed (saw 0 files, 0 B)
+    Mon 2027-02-01 12:00 UTC  tax: unknown, as the kernel's queue overflowed (saw 0 files, 0 B)
+
+    """
+}

@@ -1,0 +1,43 @@
+// Logs for the tests to read.
+import time
+import ./history { History }
+import ./hours { Hour }
+import ./journal { Batch, Entry, Loss }
+import ./leftover { Change, FileSize }
+
+// Takes a time in UTC, such as "2027-02-01 09:00".
+pub fn at(text: Str) -> Moment {
+  time.parse("{text.replace(" ", "T")}:00Z") else panic("{text} is a time")
+}
+
+pub fn hour_at(text: Str) -> Hour { hours.containing(at(text)) }
+
+pub type Sample { names: List<Text>, pub readonly entries: Map<Hour, List<Entry>> = Map() }
+
+// A log in which these teams were watched from one time to another, and did nothing.
+pub fn idle(names: [Text], from: Str, to: Str) -> Sample {
+  var sample = Sample { names }
+  for hour in hour_at(from)..hour_at(to) {
+    start = hours.start(hour)
+    sample.entries[hour] = [:watched(Batch { from: start, to: start + 1h, teams: names })]
+  }
+
+  sample
+}
+
+pub fn Sample.change(edit self, when: Str, path: Str, size: FileSize?) {
+  batch = Batch { from: at(when), to: at(when), changes: [Change { path, size }] }
+  @entries[hour_at(when)].push(:watched(batch))
+}
+
+pub fn Sample.overflow(edit self, when: Str) {
+  @entries[hour_at(when)].push(:lost(Loss { cause: :overflow }))
+}
+
+pub fn Sample.forget(edit self, when: Str) { @entries.retain((hour, _) => hour != hour_at(when)) }
+
+pub fn Sample.history(self) -> History {
+  var seen = History.new(@names)
+  for hour, entries in @entries { seen.add_hour(hour, entries) }
+  seen
+}
