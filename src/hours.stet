@@ -6,6 +6,10 @@ pub type Hour = Int
 
 pub fn containing(moment: Moment) -> Hour { moment.seconds().floor_div(3600) }
 
+// The first hour that begins at `moment` or later.
+pub fn first_from(moment: Moment) -> Hour { moment.micros().ceil_div(3_600_000_000) }
+
 pub fn start(hour: Hour) -> Moment { Moment.from_seconds(hour * 3600) }
 
 expect containing(start(5)) == 5 and containing(start(5) - 1us) == 4
+expect first_from(start(5)) == 5 and first_from(start(5) + 1us) == 6

@@ -1,0 +1,60 @@
+// A rehearsal is a window's time of the week in one of the weeks that were watched. It shows what
+// would have been left to copy if the move had been then.
+import time
+import zone { LocalTime, Zone }
+import ./hours { Hour }
+import ./windows { Window }
+
+// The log is kept by the hour, so the times are rounded outward to whole hours.
+pub data Rehearsal {
+  start: Moment,
+  last_copy: Hour,  // the hour in which the copy before the final one begins
+  opens: Hour,      // the hour in which the window begins
+  open_by: Hour,    // the same, or the next if it doesn't begin on the hour
+  closed_by: Hour,
+} where last_copy <= opens <= open_by <= closed_by
+
+fn rehearsal_at(start: Moment, length: Duration, lead: Duration) -> Rehearsal {
+  require length > 0s, lead >= 0s
+
+  // Its hours take in all of the time from the earlier copy to the end of the window.
+  spec hour = 1h.micros()
+  claim result.last_copy * hour <= (start - lead).micros()
+  claim result.opens * hour <= start.micros() <= result.open_by * hour
+  claim (start + length).micros() <= result.closed_by * hour
+
+  Rehearsal {
+    start,
+    last_copy: hours.containing(start - lead),
+    opens: hours.containing(start),
+    open_by: hours.first_from(start),
+    closed_by: hours.first_from(start + length),
+  }
+}
+
+// Returns the window's rehearsals that reach into the `logged` hours, oldest first. They're at the
+// same time on the clock, since an office keeps to the clock when it changes for the summer.
+pub fn of(window: Window, lead: Duration, logged: [Hour], local: Zone) -> List<Rehearsal> {
+  require lead >= 0s
+
+  first = logged.first() else return []
+  last = logged[logged.size - 1]
+  wall = local.to_local(window.start)
+  var found = List<Rehearsal>()
+  for week in weeks_to(first, wall.date, local) - 1..=weeks_to(last, wall.date, local) + 1 {
+    date = wall.date.plus_days(7 * week) else continue
+    start = match local.to_moment(LocalTime { date, time: wall.time }) {
+      :unique(moment) | :ambiguous(moment, _) | :skipped(_, moment) => moment
+    }
+
+    rehearsal = rehearsal_at(start, window.length, lead)
+    if rehearsal.last_copy <= last and first < rehearsal.closed_by { found.push(rehearsal) }
+  }
+
+  found
+}
+
+// The whole weeks from `date` to `hour`, which are negative if the hour is earlier.
+fn weeks_to(hour: Hour, date: time.Date, local: Zone) -> Int {
+  time.days_between(date, local.to_local(hours.start(hour)).date).floor_div(7)
+}

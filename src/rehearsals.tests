@@ -1,0 +1,44 @@
+import ./samples { at, hour_at }
+
+fn starts(window: Str, first: Str, last: Str, local: Zone = Zone.new_utc()) -> List<Moment> {
+  logged = [hour_at(first), hour_at(last)]
+  of(Window { start: at(window), length: 2h }, 24h, logged, local).map(found => found.start)
+}
+
+test "there's one for each week that reaches into the log, however far off the window is" {
+  window = each("2027-03-06 22:00", "2127-03-08 22:00")
+  expect starts(window, "2027-02-06 23:00", "2027-02-19 22:00")
+    == [at("2027-02-06 22:00"), at("2027-02-13 22:00"), at("2027-02-20 22:00")]
+  expect starts(window, "2027-02-07 00:00", "2027-02-19 21:00") == [at("2027-02-13 22:00")]
+}
+
+test "a summer window is rehearsed at the same time on the winter's clock" {
+  berlin = zone.parse_posix("CET-1CEST,M3.5.0,M10.5.0/3") else panic("a valid rule")
+  expect starts("2027-04-10 20:00", "2027-03-26 00:00", "2027-04-04 00:00", berlin)
+    == [at("2027-03-27 21:00"), at("2027-04-03 20:00")]
+}
+
+test "parts of hours are rounded outward" {
+  start = at("2027-02-06 22:30")
+  opens = hour_at("2027-02-06 22:00")
+  expect rehearsal_at(start, 1h, 2h)
+    == Rehearsal { start, last_copy: opens - 2, opens, open_by: opens + 1, closed_by: opens + 2 }
+}
+
+test "no week is missed" (days_ahead: u8, minute: u16, lead_hours: u8, logged_hours: u16) {
+  first = hour_at("2027-02-01 00:00")
+  last = first + logged_hours % 1000
+  start = hours.start(last) + 24h * days_ahead + 1m * minute
+  lead = 1h * (lead_hours % 169)
+
+  var expected = List<Moment>()
+  for week in -60..3 {
+    then = start + 168h * week
+    if then - lead < hours.start(last + 1) and hours.start(first) < then + 2h {
+      expected.push(then)
+    }
+  }
+
+  found = of(Window { start, length: 2h }, lead, [first, last], Zone.new_utc())
+  expect found.map(rehearsal => rehearsal.start) == expected
+}
