@@ -1,0 +1,122 @@
+// How long a team's final copy should take in a window, going by the window's rehearsals.
+import ./coverage { Missed }
+import ./history { Team }
+import ./hours { Hour }
+import ./leftover { Work }
+import ./rehearsals { Rehearsal }
+
+// A time in microseconds. Unlike a Duration, it's exact for any amount of copying.
+pub type Micros = i128 where it >= 0
+
+pub data Copier { bytes_per_second: Int, per_file: Duration = 0s }
+  where bytes_per_second > 0, per_file >= 0s
+
+// Whether there's time to copy `work` in `time`.
+pub spec fn Copier.can_copy(self, work: Work, time: Int) -> Bool {
+  (time - work.files * @per_file.micros()) * @bytes_per_second >= work.bytes * 1_000_000
+}
+
+pub fn Copier.time_for(self, work: Work) -> Micros {
+  claim @can_copy(work, result) and not @can_copy(work, result - 1)
+
+  speed = i128(@bytes_per_second)
+  (work.bytes * 1_000_000 + speed - 1) / speed + i128(work.files) * @per_file.micros()
+}
+
+// What one rehearsal showed.
+pub data Week {
+  start: Moment,
+  is_whole: Bool,  // whether all of its hours were seen
+  left: Work,      // for the final copy
+  time: Micros,
+  interrupted: Size,  // the files that were saved during the window, when work would have stopped
+}
+
+pub type Estimate =
+  | known(weeks: List<Week>, worst: Week)
+  | events_lost(Hour, Missed)
+  | too_few_weeks(whole: Size)
+
+pub spec fn has_loss(team: Team, rehearsal: Rehearsal) -> Bool {
+  any hour in rehearsal.last_copy..rehearsal.closed_by { team.status(hour) is :missed(_) }
+}
+
+pub spec fn was_seen(team: Team, rehearsal: Rehearsal) -> Bool {
+  every hour in rehearsal.last_copy..rehearsal.closed_by { team.status(hour) is :seen }
+}
+
+// Whether the log says enough about these hours for the window to be recommended.
+pub spec fn is_well_known(team: Team, weeks: [Rehearsal], min_weeks: Int) -> Bool {
+  (every week in weeks { not has_loss(team, week) })
+    and weeks.count(week => was_seen(team, week)) >= min_weeks
+}
+
+fn first_loss(team: Team, rehearsal: Rehearsal) -> (Hour, Missed)? {
+  claim (result is not none) == has_loss(team, rehearsal)
+
+  for hour in rehearsal.last_copy..rehearsal.closed_by {
+    if team.status(hour) is :missed(why) { return (hour, why) }
+  }
+
+  none
+}
+
+fn is_whole(team: Team, rehearsal: Rehearsal) -> Bool {
+  claim result == was_seen(team, rehearsal)
+
+  for hour in rehearsal.last_copy..rehearsal.closed_by {
+    if team.status(hour) is not :seen { return false }
+  }
+
+  true
+}
+
+pub fn work_in(team: Team, from: Hour, to: Hour) -> Work {
+  require from <= to
+
+  leftover.work_after(team.changes_in(from, to))
+}
+
+fn rehearse(team: Team, rehearsal: Rehearsal, copier: Copier) -> Week {
+  claim result.is_whole == was_seen(team, rehearsal)
+  claim result.time == copier.time_for(result.left)
+  claim result.time >= copier.time_for(work_in(team, rehearsal.last_copy, rehearsal.open_by))
+
+  var left = work_in(team, rehearsal.last_copy, rehearsal.open_by)
+
+  // If the window opens partway through an hour, what that hour removed may still have been there.
+  if rehearsal.opens < rehearsal.open_by {
+    earlier = work_in(team, rehearsal.last_copy, rehearsal.opens)
+    if copier.time_for(earlier) > copier.time_for(left) { left = earlier }
+  }
+
+  Week {
+    start: rehearsal.start,
+    is_whole: is_whole(team, rehearsal),
+    left,
+    time: copier.time_for(left),
+    interrupted: work_in(team, rehearsal.opens, rehearsal.closed_by).files,
+  }
+}
+
+// A week with a gap can't show that a window is quiet, but it can still be the worst.
+pub fn estimate(team: Team, weeks: [Rehearsal], copier: Copier, min_weeks: Size) -> Estimate {
+  require min_weeks >= 1
+  claim (result is :known(_, _)) == is_well_known(team, weeks, min_weeks)
+  claim if result is :known(_, worst) {
+    every week in weeks {
+      worst.time >= copier.time_for(work_in(team, week.last_copy, week.open_by))
+    }
+  }
+
+  var shown = List<Week>()
+  for week in weeks {
+    if first_loss(team, week) is some((hour, why)) { return :events_lost(hour, why) }
+    shown.push(rehearse(team, week, copier))
+  }
+
+  whole = shown.count(week => week.is_whole)
+  if whole < min_weeks { return :too_few_weeks(whole) }
+  worst = shown.max_by(week => week.time) else panic("there's at least one week")
+  :known(shown, worst)
+}

@@ -1,0 +1,79 @@
+import zone { Zone }
+import ./samples { Sample, at, hour_at }
+import ./windows { Window }
+
+const copier = Copier { bytes_per_second: 1000 }
+
+// It covers the Saturdays of 6, 13 and 20 February.
+fn three_weeks() -> Sample { samples.idle(["hr"], "2027-02-01 00:00", "2027-02-22 00:00") }
+
+// The estimate for two hours on a Saturday, with a copy 24 hours before.
+fn saturday(log: Sample, time: Str = "22:00") -> Estimate {
+  seen = log.history()
+  window = Window { start: at("2027-03-06 {time}"), length: 2h }
+  estimate(seen.teams[0], rehearsals.of(window, 24h, seen.hours, Zone.new_utc()), copier, 2)
+}
+
+fn worst_week(log: Sample, time: Str = "22:00") -> Week {
+  :known(_, worst) = saturday(log, time) else panic("there's no estimate")
+  worst
+}
+
+test "copying time is rounded up, and each file may cost more" {
+  expect Copier { bytes_per_second: 3 }.time_for(Work { files: 1, bytes: 1 }) == 333_334
+  expect Copier { ..copier, per_file: 1ms }.time_for(Work { files: 5, bytes: 1000 }) == 1_005_000
+}
+
+test "a file that's saved in many hours counts once, and only between the copies" {
+  var log = three_weeks()
+  log.change("2027-02-12 21:59", "hr/copied already", 1_000_000)
+  for hour in 0..22 {
+    log.change("2027-02-13 {hour.zero_pad(2)}:30", "hr/rota", 5000 - hour)
+  }
+
+  log.change("2027-02-13 22:00", "hr/rota", 1_000_000)
+  expect worst_week(log) == Week {
+    start: at("2027-02-13 22:00"),
+    is_whole: true,
+    left: Work { files: 1, bytes: 4979 },
+    time: 4_979_000,
+    interrupted: 1,
+  }
+}
+
+test "the worst week decides, even if it has a gap" {
+  var log = three_weeks()
+  log.change("2027-02-06 10:00", "hr/a", 10)
+  log.change("2027-02-13 10:00", "hr/a", 30)
+  log.change("2027-02-20 10:00", "hr/a", 20)
+  if each(false, true) { log.forget("2027-02-13 11:00") }
+  expect worst_week(log).left.bytes == 30
+}
+
+test "one lost hour rules a window out, if it's in the window or since the earlier copy" {
+  var log = three_weeks()
+  log.overflow("2027-02-12 21:00")
+  log.overflow("2027-02-14 00:00")
+  expect saturday(log) is :known(_, _)
+
+  lost = each("2027-02-12 22:00", "2027-02-13 23:00")
+  log.overflow(lost)
+  expect saturday(log) == :events_lost(hour_at(lost), :everyones(:overflow))
+}
+
+test "weeks with gaps aren't evidence of quiet" {
+  var log = three_weeks()
+  log.forget("2027-02-06 10:00")
+  log.forget("2027-02-13 23:00")
+  expect saturday(log) == :too_few_weeks(1)
+}
+
+test "a window that opens on the half hour allows for both halves" {
+  var log = three_weeks()
+  log.change("2027-02-13 10:00", "hr/export", 500)
+  log.change("2027-02-13 22:45", "hr/export", none)
+  expect worst_week(log, "22:30").left.bytes == 500
+
+  log.change("2027-02-13 22:15", "hr/late", 700)
+  expect worst_week(log, "22:30").left.bytes == 700
+}
