@@ -1,0 +1,76 @@
+// Books jobs into windows. It follows a proposal where it can, but doesn't trust it, so the rules
+// here hold whatever proposes. Jobs and windows are named by their positions.
+import ./estimates { Micros }
+
+pub data Cost { time: Micros, interrupted: Size = 0 }
+
+// Some teams that move together, and their cost in each window that may be recommended for them.
+pub data Job { team_count: Size, costs: List<Cost?> }
+
+pub fn Job.cost_in(self, window: Int) -> Cost? { try @costs.get(window) }
+
+pub data Slot { job: Size, window: Size }
+
+pub data Booking { job: Size, window: Size, time: Micros }
+
+pub spec fn load(bookings: [Booking], window: Int) -> Int {
+  bookings.sum(booking => if booking.window == window { booking.time } else { 0 })
+}
+
+pub type Schedule {
+  pub readonly capacities: List<Micros>,
+  pub readonly bookings: List<Booking> = [],
+  pub readonly room: List<Micros>,
+}
+  claim @room.size == @capacities.size
+  claim every window in 0..@room.size {
+    @room[window] == @capacities[window] - load(@bookings, window)
+  }
+  // No window is given more than it can hold, and no job is booked twice.
+  claim every window in 0..@room.size { load(@bookings, window) <= @capacities[window] }
+  claim every i in 0..@bookings.size {
+    every j in 0..i { @bookings[i].job != @bookings[j].job }
+  }
+
+pub fn Schedule.is_booked(self, job: Int) -> Bool { @bookings.any(booking => booking.job == job) }
+
+fn Schedule.has_room(self, job: Job, window: Int) -> Bool {
+  job.cost_in(window) is some(cost) and @room.get(window) is some(left) and cost.time <= left
+}
+
+// Whether a booking is for a window that the job may use, and for all the time it needs there.
+pub spec fn is_honest(booking: Booking, jobs: [Job], window_count: Int) -> Bool {
+  booking.job < jobs.size
+    and booking.window < window_count
+    and jobs[booking.job].cost_in(booking.window) is some(cost)
+    and booking.time == cost.time
+}
+
+fn Schedule.try_to_book(edit self, jobs: [Job], slot: Slot) {
+  job = jobs.get(slot.job) else return
+  if not @has_room(job, slot.window) or @is_booked(slot.job) { return }
+
+  time = (job.cost_in(slot.window) else panic("it has room there")).time
+  @room[slot.window] -= time
+  @bookings.push(Booking { job: slot.job, window: slot.window, time })
+}
+
+pub fn book(jobs: [Job], capacities: [Micros], proposal: [Slot]) -> Schedule {
+  claim result.capacities == capacities
+  claim every booking in result.bookings { is_honest(booking, jobs, capacities.size) }
+
+  // A job is only left out if none of its windows has room.
+  claim every job in 0..jobs.size {
+    every window in 0..capacities.size {
+      result.is_booked(job) or not result.has_room(jobs[job], window)
+    }
+  }
+
+  var schedule = Schedule { capacities, room: capacities }
+  for slot in proposal { schedule.try_to_book(jobs, slot) }
+  for job in 0..jobs.size {
+    for window in 0..capacities.size { schedule.try_to_book(jobs, Slot { job, window }) }
+  }
+
+  schedule
+}

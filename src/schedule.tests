@@ -1,0 +1,22 @@
+fn job_taking(times: [Micros?]) -> Job {
+  Job { team_count: 1, costs: times.map(time => time.map(known => Cost { time: known })) }
+}
+
+fn slots(schedule: Schedule) -> List<(Int, Int)> {
+  schedule.bookings.map(booking => (Int(booking.job), Int(booking.window)))
+}
+
+test "a sound proposal is followed, even to the last microsecond" {
+  jobs = [job_taking([4, 4]), job_taking([6, 6])]
+  schedule = book(jobs, [10, 10], [Slot { job: 1, window: 1 }, Slot { job: 0, window: 1 }])
+  expect slots(schedule) == [(1, 1), (0, 1)] and schedule.room == [10, 0]
+}
+
+test "a proposal can't overfill a window, use an unknown one, or book a job twice" {
+  jobs = [job_taking([5, 5]), job_taking([6, 6]), job_taking([none, 5])]
+  proposal = [(0, 0), (0, 1), (1, 0), (2, 0), (7, 0), (1, 7)].map(((job, window)) => {
+    Slot { job: Size(job), window: Size(window) }
+  })
+
+  expect slots(book(jobs, [10, 10], proposal)) == [(0, 0), (1, 1)]
+}
