@@ -1,0 +1,104 @@
+// Looks for the best way to fit jobs into windows. That's as hard as bin packing, so it searches by
+// branch and bound, and settles for the best that it has found when its steps run out.
+import ./estimates { Micros }
+import ./schedule { Job, Slot }
+
+// About a second's work.
+pub const usual_steps = 20_000_000
+
+// What's wrong with a schedule, most important first.
+data Penalty { teams_left_out: Int = 0, interrupted: Int = 0, time: i128 = 0 }
+
+Penalty is Ordered
+
+fn Penalty.plus(self, other: Penalty) -> Penalty {
+  Penalty {
+    teams_left_out: @teams_left_out + other.teams_left_out,
+    interrupted: @interrupted + other.interrupted,
+    time: @time + other.time,
+  }
+}
+
+// With no window, it's the choice to leave the job out.
+data Choice { window: Size?, penalty: Penalty }
+
+// A job's choices, best first. The last is to leave it out.
+data Decision { job: Size, choices: List<Choice> }
+
+fn decision_for(job: Size, details: Job, capacities: [Micros]) -> Decision {
+  var choices = List<Choice>()
+  for window, capacity in capacities {
+    if details.cost_in(window) is some(cost) and cost.time <= capacity {
+      penalty = Penalty { interrupted: cost.interrupted, time: cost.time }
+      choices.push(Choice { window, penalty })
+    }
+  }
+
+  choices.sort_by(choice => choice.penalty)
+  choices.push(Choice { window: none, penalty: Penalty { teams_left_out: details.team_count } })
+  Decision { job, choices }
+}
+
+type Search {
+  room: List<Micros>,
+  steps_left: Int = 0,
+  chosen: List<Slot> = [],
+  best: List<Slot> = [],
+  best_penalty: Penalty? = none,
+}
+
+// `least[i]` is the smallest penalty that the decisions from i on could add, given endless room.
+fn Search.explore(edit self, decisions: [Decision], least: [Penalty], so_far: Penalty) {
+  decision = decisions.first() else {
+    (@best, @best_penalty) = (@chosen, so_far)
+    return
+  }
+
+  for choice in decision.choices {
+    @steps_left -= 1
+    penalty = so_far.plus(choice.penalty)
+    if @best_penalty is some(best) and (@steps_left < 0 or penalty.plus(least[1]) >= best) {
+      return
+    }
+
+    if choice.window is some(window) {
+      if choice.penalty.time > @room[window] { continue }
+      @room[window] -= choice.penalty.time
+      @chosen.push(Slot { job: decision.job, window })
+      @explore(decisions[1..], least[1..], penalty)
+      _ = @chosen.pop()
+      @room[window] += choice.penalty.time
+    } else {
+      @explore(decisions[1..], least[1..], penalty)
+    }
+  }
+}
+
+// Returns whether it tried everything that could be better.
+fn Search.run(edit self, decisions: [Decision], steps: Int) -> Bool {
+  var least = List.filled(decisions.size + 1, Penalty {})
+  for at, decision in reverse decisions {
+    least[at] = least[at + 1].plus(decision.choices[0].penalty)
+  }
+
+  @steps_left = steps
+  @explore(decisions, least, Penalty {})
+  @steps_left >= 0
+}
+
+pub data Proposal { slots: List<Slot>, is_best: Bool }
+
+// Moves as many teams as it can, and then interrupts the least work, and then copies the least.
+pub fn propose(jobs: [Job], capacities: [Micros], steps: Int = usual_steps) -> Proposal {
+  var decisions = List.filled_by(jobs.size, job => decision_for(job, jobs[job], capacities))
+  var search = Search { room: capacities }
+
+  // Placing the awkward jobs first packs best, if there's room for all.
+  decisions.sort_by(decision => (decision.choices.size, -decision.choices[0].penalty.time))
+  if search.run(decisions, steps / 2) { return Proposal { slots: search.best, is_best: true } }
+
+  // If there isn't, placing the quick ones first moves the most teams.
+  decisions.sort_by(decision => decision.choices[0].penalty.time)
+  is_best = search.run(decisions, steps / 2)
+  Proposal { slots: search.best, is_best }
+}

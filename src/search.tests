@@ -1,0 +1,63 @@
+import ./schedule { Cost }
+
+fn anywhere(time: Micros, windows: Size) -> Job {
+  Job { team_count: 1, costs: List.filled_by(windows, _ => some(Cost { time })) }
+}
+
+test "it finds a packing that first-come would miss" {
+  jobs = [5, 4, 4, 3, 2, 2].map(time => anywhere(Micros(time), 2))
+  proposal = propose(jobs, [10, 10])
+  expect proposal.slots.size == 6 and proposal.is_best
+}
+
+test "a quiet window beats a quick one, and the earlier one wins a tie" {
+  quiet = Cost { time: 9 }
+  job = Job { team_count: 1, costs: [Cost { time: 1, interrupted: 1 }, quiet, quiet] }
+  expect propose([job], [10, 10, 10]).slots == [Slot { job: 0, window: 1 }]
+}
+
+test "with too few steps it says so, and still moves the quick jobs" {
+  jobs = List.filled_by(60, i => anywhere(if i < 20 { 10 } else { 1 }, 4))
+  proposal = propose(jobs, [10, 10, 10, 10], steps: 2000)
+  expect proposal.slots.size == 40 and not proposal.is_best
+}
+
+type Small = Int where 0 <= it <= 9
+data SmallJob { is_pair: Bool, costs: [(Small, Small)?; 3] }
+type SmallJobs = List<SmallJob> where it.size <= 5
+
+// Scores a window for each job, where 3 means none. Returns none if that's not allowed.
+fn score(jobs: [SmallJob], capacities: [Small], windows: [Int]) -> (Int, Int, Int)? {
+  var used = [0, 0, 0], left_out = 0, interrupted = 0
+  for at, job in jobs {
+    if windows[at] == 3 {
+      left_out += if job.is_pair { 2 } else { 1 }
+      continue
+    }
+
+    (time, files) = try job.costs[windows[at]]
+    used[windows[at]] += time
+    interrupted += files
+    if used[windows[at]] > capacities[windows[at]] { return none }
+  }
+
+  (left_out, interrupted, used.sum())
+}
+
+test "it's as good as trying every schedule" (small: SmallJobs, capacities: [Small; 3]) {
+  jobs = small.map(job => Job {
+    team_count: if job.is_pair { 2 } else { 1 },
+    costs: job.costs.map(cost => cost.map(((time, interrupted)) => Cost { time, interrupted })),
+  })
+
+  var windows = List.filled(small.size, 3)
+  for slot in propose(jobs, capacities.map(time => Micros(time))).slots {
+    windows[slot.job] = slot.window
+  }
+
+  found = score(small, capacities, windows) else panic("the proposal isn't allowed")
+  for code in 0..4.pow(small.size) {
+    other = List.filled_by(small.size, at => code / 4.pow(at) % 4)
+    if score(small, capacities, other) is some(rival) { expect found <= rival }
+  }
+}
