@@ -8,6 +8,7 @@ import time
 import zone
 import ./hours { Hour }
 import ./leftover { Change }
+import ./moves { Move }
 
 pub type Entry = watched(Batch) | lost(Loss)
 
@@ -22,6 +23,7 @@ pub data Batch {
   to: Moment,
   teams: List<Text>? = none,  // only given if it's the first batch of an hour, or they've changed
   changes: List<Change> = [],
+  moves: List<Move> = [],
   unseen: List<Text> = [],  // the paths whose changes couldn't be seen
 }
 

@@ -9,6 +9,7 @@ import ./hours
 import ./journal { Batch, Cause, Loss }
 import ./leftover { Change, FileSize }
 import ./mounts { Mounts }
+import ./moves { Spotter }
 import ./recorder { Pending }
 
 pub table Problem | message: LogLine {
@@ -23,6 +24,7 @@ type Watcher {
   mounts: Mounts,
   from: Moment,  // when the pending batch began
   pending: Pending = Pending {},
+  spotter: Spotter = Spotter.new(),
   unreadable: Set<Text> = Set(),  // the folders that the kernel won't report on
   logged_teams: (hours.Hour, List<Text>)? = none,
 }
@@ -77,6 +79,7 @@ fn Watcher.read_events(edit self, wait: Duration) {
     return
   }
 
+  now = Clock.now()
   for change in changes {
     if change.is_folder and is_too_deep(change.name) { @add_unreadable(change.name) }
     match change.kind {
@@ -86,7 +89,10 @@ fn Watcher.read_events(edit self, wait: Duration) {
         @find_unreadable()
       }
       :unreadable => @add_unreadable(change.name)
-      else => @pending.note(change)
+      else => {
+        @pending.note(change)
+        if @spotter.note(change, now) is some(move) { @pending.moves.push(move) }
+      }
     }
   }
 }
@@ -148,11 +154,12 @@ fn Watcher.end_batch(edit self) {
   hour = hours.containing(@from)
   teams = (hour, @list_teams())
   unseen = @unreadable.keys() + @mounts.remote_folders()
-  var batch = Batch { from: @from, to: cut.to, unseen }
+  var batch = Batch { from: @from, to: cut.to, moves: @pending.moves, unseen }
   @measure(edit batch)
   if @logged_teams != teams { batch.teams = teams.1 }
   journal.add(@log, hour, :watched(batch))
   (@from, @pending, @logged_teams) = (cut.next_from, Pending {}, teams)
+  @spotter.forget_old(@from)
   share = @share
   @unreadable.retain(folder => is_still_unreadable(share, folder))
 }

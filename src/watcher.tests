@@ -189,3 +189,15 @@ test "a mount is a loss, and if it's remote, its folder is unseen from then on" 
   expect entries().has(:lost(Loss { cause: :remounted }))
   expect batches().map(batch => batch.unseen.join(" ")) == ["", "hr/scans", "hr/scans"]
 }
+
+test "a file that moves to another team is logged, and counts only where it ends up" {
+  watch_while(() => {
+    save("hr/claim", 5)
+    pause(each(0s, 2m))
+    io.rename("share/hr/claim", "share/finance/claim")
+  })
+
+  expect batches().flat_map(batch => batch.moves)
+    == [moves.Move { from: "hr/claim", to: "finance/claim", kind: :file }]
+  expect work_seen() == Work { files: 1, bytes: 5 }
+}

@@ -63,3 +63,14 @@ for log in deep still_deep; do
   "$PROGRAM" hours --log "$log" > out
   expect_in out 'tax: unknown, as tax/000'
 done
+rm -r share/tax/000*
+
+mkdir share/hr/case
+echo notes > share/hr/case/notes
+start moves
+mv share/hr/rota share/hr/case share/tax
+stop
+cat moves/*.jsonl > out
+expect_in out '{"from":"hr/rota","to":"tax/rota","kind":"file"}'
+expect_in out '{"from":"hr/case","to":"tax/case","kind":"folder"}'
+expect_in out '{"path":"tax/case/notes","size":6}'
