@@ -3,6 +3,7 @@ import ./coverage { Status }
 import ./hours { Hour }
 import ./journal { Batch, Entry }
 import ./leftover { Change }
+import ./moves { Move }
 import ./teams
 
 pub type Team {
@@ -24,25 +25,32 @@ pub fn Team.changes_in(self, from: Hour, to: Hour) -> [Change] {
 pub type History {
   pub readonly teams: List<Team>,
   pub readonly hours: List<Hour> = [],  // those that are in the log, oldest first
+  pub readonly moves: List<(Moment, Move)> = [],
+  positions: Map<Text, Size> = Map(),  // of each team, by name
 }
 
-pub fn History.new(names: [Text]) -> History { History { teams: names.map(name => Team { name }) } }
+pub fn History.new(names: [Text]) -> History {
+  var history = History { teams: names.map(name => Team { name }) }
+  for at, name in names { history.positions[name] = at }
+  history
+}
+
+// Returns none for a team whose folder has since gone, which has nothing to move.
+pub fn History.position_of(self, team: Str) -> Size? { @positions.get(team) }
 
 pub fn History.add_hour(edit self, hour: Hour, take entries: List<Entry>) {
   require if @hours.last() is some(latest) { latest < hour }
 
   @hours.push(hour)
-  var positions = Map<Text, Size>()
-  for at, edit team in @teams {
+  for edit team in @teams {
     team.statuses[hour] = coverage.status(entries, hour, team.name)
-    positions[team.name] = at
   }
 
   for entry in take entries {
     :watched(batch) = take entry else continue
+    for move in take batch.moves { @moves.push((batch.from, move)) }
     for change in take batch.changes {
-      // A team whose folder has since gone has nothing to move.
-      edit team = @teams[positions.get(teams.of(change.path)) else continue]
+      edit team = @teams[@position_of(teams.of(change.path)) else continue]
       team.changes.push(change)
       team.change_hours.push(hour)
     }
