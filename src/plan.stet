@@ -1,0 +1,141 @@
+// Puts the estimates, the groups and the schedule together.
+import zone { Zone }
+import ./estimates { Copier, Estimate, Micros }
+import ./history { History }
+import ./rehearsals { Rehearsal }
+import ./schedule { Cost, Job, Schedule }
+import ./search
+import ./trades { Trade }
+import ./windows { Window }
+
+pub data Terms {
+  copier: Copier,
+  lead: Duration,  // from the start of the earlier copy to the start of the window
+  min_weeks: Size,
+  trade_days: Size,
+} where lead >= 0s, min_weeks >= 1
+
+// What's known about one window.
+pub data Outlook {
+  window: Window,
+  weeks: List<Rehearsal>,
+  estimates: List<Estimate>,  // for each team
+}
+
+// Each group is the schedule's job of the same position.
+pub data Plan {
+  outlooks: List<Outlook>,
+  trades: List<Trade>,
+  groups: List<List<Size>>,
+  schedule: Schedule,
+  is_best: Bool,  // false if the search gave up before it had tried everything
+}
+
+fn outlook_for(window: Window, seen: History, terms: Terms, local: Zone) -> Outlook {
+  claim result.window == window and result.estimates.size == seen.teams.size
+  claim every team in 0..seen.teams.size {
+    (result.estimates[team] is :known(_, _))
+      == estimates.is_well_known(seen.teams[team], result.weeks, terms.min_weeks)
+  }
+
+  claim every at, team in seen.teams {
+    result.estimates[at] == estimates.estimate(team, result.weeks, terms.copier, terms.min_weeks)
+  }
+
+  weeks = rehearsals.of(window, terms.lead, seen.hours, local)
+  var found = List<Estimate>()
+  for team in seen.teams {
+    found.push(estimates.estimate(team, weeks, terms.copier, terms.min_weeks))
+  }
+
+  Outlook { window, weeks, estimates: found }
+}
+
+spec fn Outlook.is_known_for(self, group: [Size]) -> Bool {
+  every team in group { @estimates.get(team) is some(:known(_, _)) }
+}
+
+spec fn Outlook.time_for(self, group: [Size]) -> Int {
+  group.sum(team => if @estimates.get(team) is some(:known(_, worst)) { worst.time } else { 0 })
+}
+
+// The teams share one copier, so their times add up. Returns none if any of them is unknown.
+pub fn Outlook.cost_of(self, group: [Size]) -> Cost? {
+  claim (result is not none) == @is_known_for(group)
+  claim if result is some(cost) { cost.time == @time_for(group) }
+
+  var total = Cost { time: 0 }
+  for team in group {
+    :known(weeks, worst) = @estimates[team] else return none
+    total.time += worst.time
+    total.interrupted += weeks.map(week => week.interrupted).max() else panic("it has weeks")
+  }
+
+  total
+}
+
+fn job_for(group: [Size], outlooks: [Outlook]) -> Job {
+  claim every window in 0..outlooks.size {
+    (result.cost_in(window) is not none) == outlooks[window].is_known_for(group)
+      and if result.cost_in(window) is some(cost) { cost.time == outlooks[window].time_for(group) }
+  }
+
+  var costs = List<Cost?>()
+  for outlook in outlooks { costs.push(outlook.cost_of(group)) }
+  Job { team_count: group.size, costs }
+}
+
+pub fn make(seen: History, allowed: [Window], terms: Terms, local: Zone) -> Plan {
+  // No window is given more estimated copying than it can hold.
+  claim every window in 0..allowed.size {
+    schedule.load(result.schedule.bookings, window) <= allowed[window].length.micros()
+  }
+
+  claim every booking in result.schedule.bookings {
+    booking.time == result.outlooks[booking.window].time_for(result.groups[booking.job])
+  }
+
+  claim every outlook in result.outlooks {
+    every at, team in seen.teams {
+      outlook.estimates[at]
+        == estimates.estimate(team, outlook.weeks, terms.copier, terms.min_weeks)
+    }
+  }
+
+  // No team is booked into a window on the strength of unknown hours.
+  claim every booking in result.schedule.bookings {
+    every team in result.groups[booking.job] {
+      estimates.is_well_known(
+        seen.teams[team],
+        result.outlooks[booking.window].weeks,
+        terms.min_weeks,
+      )
+    }
+  }
+
+  // No group is left out while a window that's known for it has room.
+  claim every job, group in result.groups {
+    every window, outlook in result.outlooks {
+      if outlook.is_known_for(group) and not result.schedule.is_booked(job) {
+        schedule.load(result.schedule.bookings, window) + outlook.time_for(group)
+          > allowed[window].length.micros()
+      }
+    }
+  }
+
+  outlooks = allowed.map(window => outlook_for(window, seen, terms, local))
+  traded = trades.in_history(seen, local)
+  groups = trades.groups(seen.teams.size, traded, terms.trade_days)
+  jobs = groups.map(group => job_for(group, outlooks))
+  capacities = allowed.map(window => Micros(window.length.micros()))
+  proposal = search.propose(jobs, capacities)
+  Plan {
+    outlooks,
+    trades: traded,
+    groups,
+    schedule: schedule.book(jobs, capacities, proposal.slots),
+    is_best: proposal.is_best,
+  }
+}
+
+pub fn Plan.moves_everyone(self) -> Bool { @schedule.bookings.size == @groups.size }
