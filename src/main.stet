@@ -1,5 +1,5 @@
-// The command line of moving-hour. It exits with 1 if the work failed, and with 2 if it was asked
-// for wrongly.
+// The command line of moving-hour. It exits with 1 if the work failed, with 2 if it was asked for
+// wrongly, and with 3 if a plan leaves a team out.
 import cli
 import io
 import sockets
@@ -7,8 +7,14 @@ import system
 import time
 import zone { Zone }
 import ./activity
+import ./estimates { Copier }
+import ./evidence
 import ./history { History }
+import ./plan { Terms }
+import ./speed { Speed }
 import ./watcher
+import ./windows
+import ./wording
 
 // Measures how team folders change, and picks a window for each one's final copy.
 data Options { command: Command }
@@ -18,6 +24,7 @@ Options is cli.Cli { command as "COMMAND" }
 type Command =
   | watch(share: cli.File, Watch)  // record the changes in each of SHARE's folders, until stopped
   | hours(Hours)                   // list what changed in each hour
+  | plan(Plan)                     // propose a window for each team, and show the evidence
 
 data Watch {
   log: cli.File,  // the folder to keep the log in
@@ -32,6 +39,28 @@ data Hours {
 }
 
 Hours is cli.Cli { log as "--log FOLDER", since as "--since DATE" }
+
+data Plan {
+  log: cli.File,  // the watcher's log
+  since: time.Date?,  // leave out the days before this one
+  windows: cli.File,  // a line for each allowed outage, such as 2027-02-06 22:00 4h
+  speed: Speed,  // how fast files are copied, such as 40MB/s
+  per_file: FileTime = 0s,  // the extra time that each file takes
+  lead: Lead = 24h,  // how long before a window the earlier copy starts
+  weeks: Count = 2,  // how many weeks must have been watched throughout a window and its lead
+  trade_days: Count = 3,  // teams that trade files on this many days move together
+}
+
+Plan is cli.Cli {
+  log as "--log FOLDER"
+  since as "--since DATE"
+  windows as "--windows FILE"
+  speed as "--speed SPEED"
+}
+
+type FileTime = Duration where it >= 0s, "can't be negative"
+type Lead = Duration where it > 0s, "must be more than zero"
+type Count = Size where it >= 1, "must be at least 1"
 
 fn watch(share: Path, options: Watch) -> u8 {
   log = options.log.path()
@@ -66,10 +95,47 @@ fn print_hours(options: Hours) {
   print(activity.by_hour(load(options.log, options.since, local), local, options.files))
 }
 
+fn print_plan(options: Plan) -> u8 {
+  local = zone.local(system.time_zone())
+  var allowed = windows.parse(
+    io.read_text(options.windows.path()),
+    local,
+  ) catch windows.BadLine(e) {
+    return io.report(2, "moving-hour: {options.windows}, line {e.number}: {e.mistake.message}")
+  }
+
+  now = Clock.now()
+  for window in allowed {
+    if window.start < now {
+      io.print_error(
+        "moving-hour: skipping {wording.moment(local, window.start)}, which has passed"
+      )
+    }
+  }
+
+  allowed.retain(window => window.start >= now)
+  if allowed.is_empty() {
+    return io.report(2, "moving-hour: {options.windows} has no windows to come")
+  }
+
+  terms = Terms {
+    copier: Copier { bytes_per_second: options.speed.bytes_per_second, per_file: options.per_file },
+    lead: options.lead,
+    min_weeks: options.weeks,
+    trade_days: options.trade_days,
+  }
+
+  seen = load(options.log, options.since, local)
+  made = plan.make(seen, allowed, terms, local)
+  print(evidence.of(made, seen, terms, local))
+  if made.moves_everyone() { 0 } else { 3 }
+}
+
 fn run(command: Command) -> u8 {
   match command {
     :watch(share, options) => return watch(share.path(), options)
     :hours(options) => print_hours(options)
+    :plan(options) => return print_plan(options)
   }
 
   0

@@ -57,3 +57,45 @@ test "a report needs a log" with scenarios {
     expect run_command("hours --log nowhere").exit_code == 1
   })
 }
+
+test "a plan comes from what the watcher saw at that time of the week" with scenarios {
+  with_office(() => {
+    // The scene begins on Monday 1 March, just after 09:00.
+    watcher = start_command("watch share --log log")
+    wait_minutes(70)
+    for size in 1..=50 { write_file("share/hr/rota", "x".repeat(size * 12)) }
+    write_file("share/tax/returns", "x".repeat(3001))
+    wait_minutes(115)
+    watcher.signal(:term)
+
+    write_file("windows", "2027-02-01 11:00 1h\n2027-03-08 11:00 1h\n2027-03-09 11:00 1h\n")
+    command = "plan --log log --windows windows --lead 1h"
+    slow = run_command("{command} --weeks 1 --speed 1")
+    expect slow.exit_code == 3
+    expect slow.stderr == "moving-hour: skipping Mon 2027-02-01 11:00 UTC, which has passed\n"
+    expect slow.stdout.contains("Mon 2027-03-08 11:00 UTC, for 1h: 10m of copying\n")
+    expect slow.stdout.contains("tax\n  Mon 2027-03-08 11:00 UTC: needs 50m 1s, which is 1s more")
+    expect slow.stdout.contains("Tue 2027-03-09 11:00 UTC, for 1h: not used\n  Unknown for every")
+
+    expect run_command("{command} --weeks 1 --speed 2").exit_code == 0
+    expect run_command("{command} --weeks 1 --speed 2 --per-file 15m").exit_code == 3
+    expect run_command("{command} --speed 1GB/s").stdout.starts_with("Scheduled 0 of 2 teams")
+  })
+}
+
+test "a plan that's asked for wrongly is refused" with scenarios {
+  with_office(() => {
+    command = "plan --log log --windows windows"
+    write_file("windows", "2027-03-08 11:00 1h\n")
+    for options in ["100Mb/s", "0", "1M --lead 0s", "1M --weeks 0", "1M --per-file=-1s"] {
+      expect run_command("{command} --speed {options}").exit_code == 2
+    }
+
+    write_file("windows", "# none yet\n")
+    expect run_command("{command} --speed 1M")
+      == CommandResult { exit_code: 2, stderr: "moving-hour: windows has no windows to come\n" }
+
+    write_file("windows", "\nSaturday")
+    expect run_command("{command} --speed 1M").stderr.starts_with("moving-hour: windows, line 2: ")
+  })
+}
