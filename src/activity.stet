@@ -41,3 +41,50 @@ fn team_hour(team: Team, hour: Hour, local: Zone, lists_files: Bool) -> Text {
 
   lines
 }
+
+// One hour of the week, over all the weeks in the log.
+data Cell { most_files: Size = 0, was_seen: Bool = false, has_loss: Bool = false }
+
+table shade(files: Size) -> Str {
+  0         => "·"
+  1..=9     => "░"
+  10..=99   => "▒"
+  100..=999 => "▓"
+  else      => "█"
+}
+
+fn Cell.symbol(self) -> Str {
+  if @has_loss or not @was_seen { "?" } else { shade(@most_files) }
+}
+
+const day_names = ["Mon", "Tue", "Wed", "Thu", "Fri", "Sat", "Sun"]
+
+// Draws each team's week, with a row for each day and a column for each hour on the local clock.
+pub fn by_week(seen: History, local: Zone) -> Text {
+  var report = "Distinct files changed in each hour, in its busiest week:\n"
+  report.add("· none   ░ 1 to 9   ▒ 10 to 99   ▓ 100 to 999   █ more   ? unknown\n")
+  for team in seen.teams {
+    report.add("\n{wording.name(team.name)}\n     0     3     6     9     12    15    18    21\n")
+    for day, cells in week_of(team, seen.hours, local) {
+      report.add("{day_names[day]}  {cells.map(cell => cell.symbol().repeat(2)).join("")}\n")
+    }
+  }
+
+  report
+}
+
+fn week_of(team: Team, logged: [Hour], local: Zone) -> [[Cell; 24]; 7] {
+  var week = [[Cell {}; 24]; 7]
+  for hour in logged {
+    wall = local.to_local(hours.start(hour))
+    edit cell = week[wall.date.weekday() - 1][wall.time.hour]
+    cell.most_files = max(cell.most_files, team.work_in(hour, hour + 1).files)
+    match team.status(hour) {
+      :seen => cell.was_seen = true
+      :missed(_) => cell.has_loss = true
+      :unwatched => {}
+    }
+  }
+
+  week
+}

@@ -17,3 +17,26 @@ test "each hour lists its distinct files, or says why it's unknown" {
 
     """
 }
+
+test "the week shows each hour's busiest count, and never shows an unknown hour as quiet" {
+  var log = samples.idle(["hr"], "2027-02-01 00:00", "2027-02-09 00:00")
+  log.change("2027-02-01 08:00", "hr/a", 1)
+  for n in 0..10 { log.change("2027-02-08 08:00", "hr/{n}", 1) }
+  for _ in 0..10 { log.change("2027-02-02 08:00", "hr/a", 1) }
+  log.overflow("2027-02-08 11:00")
+  log.forget("2027-02-08 14:00")
+  log.forget("2027-02-07 22:00")
+
+  lines = by_week(log.history(), zone.parse_posix("CET-1") else panic("a valid rule")).lines()
+  expect lines[3..].join("\n") == """
+    hr
+         0     3     6     9     12    15    18    21
+    Mon  ··················▒▒····??······················
+    Tue  ··················░░····························
+    Wed  ················································
+    Thu  ················································
+    Fri  ················································
+    Sat  ················································
+    Sun  ··············································??
+    """
+}

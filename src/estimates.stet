@@ -71,22 +71,16 @@ fn is_whole(team: Team, rehearsal: Rehearsal) -> Bool {
   true
 }
 
-pub fn work_in(team: Team, from: Hour, to: Hour) -> Work {
-  require from <= to
-
-  leftover.work_after(team.changes_in(from, to))
-}
-
 fn rehearse(team: Team, rehearsal: Rehearsal, copier: Copier) -> Week {
   claim result.is_whole == was_seen(team, rehearsal)
   claim result.time == copier.time_for(result.left)
-  claim result.time >= copier.time_for(work_in(team, rehearsal.last_copy, rehearsal.open_by))
+  claim result.time >= copier.time_for(team.work_in(rehearsal.last_copy, rehearsal.open_by))
 
-  var left = work_in(team, rehearsal.last_copy, rehearsal.open_by)
+  var left = team.work_in(rehearsal.last_copy, rehearsal.open_by)
 
   // If the window opens partway through an hour, what that hour removed may still have been there.
   if rehearsal.opens < rehearsal.open_by {
-    earlier = work_in(team, rehearsal.last_copy, rehearsal.opens)
+    earlier = team.work_in(rehearsal.last_copy, rehearsal.opens)
     if copier.time_for(earlier) > copier.time_for(left) { left = earlier }
   }
 
@@ -95,7 +89,7 @@ fn rehearse(team: Team, rehearsal: Rehearsal, copier: Copier) -> Week {
     is_whole: is_whole(team, rehearsal),
     left,
     time: copier.time_for(left),
-    interrupted: work_in(team, rehearsal.opens, rehearsal.closed_by).files,
+    interrupted: team.work_in(rehearsal.opens, rehearsal.closed_by).files,
   }
 }
 
@@ -105,7 +99,7 @@ pub fn estimate(team: Team, weeks: [Rehearsal], copier: Copier, min_weeks: Size)
   claim (result is :known(_, _)) == is_well_known(team, weeks, min_weeks)
   claim if result is :known(_, worst) {
     every week in weeks {
-      worst.time >= copier.time_for(work_in(team, week.last_copy, week.open_by))
+      worst.time >= copier.time_for(team.work_in(week.last_copy, week.open_by))
     }
   }
 

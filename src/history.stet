@@ -2,7 +2,7 @@
 import ./coverage { Status }
 import ./hours { Hour }
 import ./journal { Batch, Entry }
-import ./leftover { Change }
+import ./leftover { Change, Work }
 import ./moves { Move }
 import ./teams
 
@@ -20,6 +20,12 @@ pub fn Team.changes_in(self, from: Hour, to: Hour) -> [Change] {
   require from <= to
 
   @changes[@change_hours.partition_point(h => h < from)..@change_hours.partition_point(h => h < to)]
+}
+
+pub fn Team.work_in(self, from: Hour, to: Hour) -> Work {
+  require from <= to
+
+  leftover.work_after(@changes_in(from, to))
 }
 
 pub type History {

@@ -24,6 +24,7 @@ Options is cli.Cli { command as "COMMAND" }
 type Command =
   | watch(share: cli.File, Watch)  // record the changes in each of SHARE's folders, until stopped
   | hours(Hours)                   // list what changed in each hour
+  | week(Week)                     // draw how each team's folder changes through the week
   | plan(Plan)                     // propose a window for each team, and show the evidence
 
 data Watch {
@@ -39,6 +40,13 @@ data Hours {
 }
 
 Hours is cli.Cli { log as "--log FOLDER", since as "--since DATE" }
+
+data Week {
+  log: cli.File,      // the watcher's log
+  since: time.Date?,  // leave out the days before this one
+}
+
+Week is cli.Cli { log as "--log FOLDER", since as "--since DATE" }
 
 data Plan {
   log: cli.File,  // the watcher's log
@@ -95,6 +103,11 @@ fn print_hours(options: Hours) {
   print(activity.by_hour(load(options.log, options.since, local), local, options.files))
 }
 
+fn print_week(options: Week) {
+  local = zone.local(system.time_zone())
+  print(activity.by_week(load(options.log, options.since, local), local))
+}
+
 fn print_plan(options: Plan) -> u8 {
   local = zone.local(system.time_zone())
   var allowed = windows.parse(
@@ -135,6 +148,7 @@ fn run(command: Command) -> u8 {
   match command {
     :watch(share, options) => return watch(share.path(), options)
     :hours(options) => print_hours(options)
+    :week(options) => print_week(options)
     :plan(options) => return print_plan(options)
   }
 

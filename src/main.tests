@@ -47,6 +47,7 @@ test "an hour in which the watcher died is unknown, and the next is seen again" 
     report = run_command("hours --log log").stdout
     expect report.contains("10:00 UTC  hr: unknown") and report.contains("10:00 UTC  tax: unknown")
     expect report.contains("11:00 UTC  hr: 1 file, 5 B\n") and not report.contains("11:00 UTC  tax")
+    expect run_command("week --log log").stdout.contains("Mon  {"??".repeat(11)}░░??")
   })
 }
 
