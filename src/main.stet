@@ -28,10 +28,13 @@ type Command =
   | plan(Plan)                     // propose a window for each team, and show the evidence
 
 data Watch {
-  log: cli.File,  // the folder to keep the log in
+  log: cli.File,           // the folder to keep the log in
+  exclude: List<TopName>,  // a folder at the top of SHARE that's no team's, such as lost+found
 }
 
-Watch is cli.Cli { log as "--log FOLDER" }
+Watch is cli.Cli { log as "--log FOLDER", exclude as "--exclude NAME" }
+
+type TopName = Text where it != "" and not it.has('/'), "must be one name, with no slash"
 
 data Hours {
   log: cli.File,      // the watcher's log
@@ -82,7 +85,11 @@ fn watch(share: Path, options: Watch) -> u8 {
     return io.report(1, "moving-hour: another watcher is using {options.log}")
   }
 
-  _ = sockets.until_signal([:int, :term, :hup], 30s, () => watcher.run(share, log)) catch e {
+  _ = sockets.until_signal(
+    [:int, :term, :hup],
+    30s,
+    () => watcher.run(share, log, options.exclude),
+  ) catch e {
     return match e {
       watcher.Problem(problem) => io.report(1, "moving-hour: {problem.message}")
       io.Error(error) => fail error

@@ -20,6 +20,7 @@ pub table Problem | message: LogLine {
 type Watcher {
   share: Path,
   log: Path,
+  excluded: List<Text>,
   tree: file_watch.TreeWatch,
   mounts: Mounts,
   from: Moment,  // when the pending batch began
@@ -29,12 +30,17 @@ type Watcher {
   logged_teams: (hours.Hour, List<Text>)? = none,
 }
 
-// Watches until the task is canceled.
-pub fn run(share: Path, log: Path) {
+// Watches until the task is canceled. `excluded` names folders at the top of the share.
+pub fn run(share: Path, log: Path, excluded: [Text] = []) {
   mounted = read_mounts(share)
-  tree = file_watch.watch_tree(share, [])
-  var watcher = Watcher { share, log, tree, mounts: mounted, from: Clock.now() }
+  patterns = excluded.map(name => "/{name}")
+  tree = file_watch.watch_tree(share, patterns.map(pattern => pattern[..]))
+  var watcher = Watcher { share, log, excluded, tree, mounts: mounted, from: Clock.now() }
   watcher.find_unreadable()
+  for entry in io.list(share) {
+    if entry.stat.kind == :link { Log.line("{entry.name} is a link, so it isn't watched") }
+  }
+
   Log.line("watching the folders of {watcher.list_teams().size} teams")
 
   while not tasks.is_canceled() {
@@ -105,6 +111,7 @@ fn is_too_deep(folder: [u8]) -> Bool { folder.size > 3072 }
 fn Watcher.find_unreadable(edit self) {
   file_trees.walk("{@share}/.", entry => {
     path = entry.relative_path
+    if @excluded.has(system.decode_file_name(path)) { return :skip }
     if entry.event is :failed(_) or (entry.event is :found(:folder) and is_too_deep(path)) {
       @add_unreadable(path)
       return :skip
@@ -165,7 +172,8 @@ fn Watcher.end_batch(edit self) {
 }
 
 fn Watcher.list_teams(self) -> List<Text> {
-  io.list(@share).filter(entry => entry.stat.kind == :folder).map(entry => copy entry.name)
+  folders = io.list(@share).filter(entry => entry.stat.kind == :folder)
+  folders.map(entry => copy entry.name).filter(name => not @excluded.has(name))
 }
 
 // Looks at each pending file as it is now. The removals come first, since whatever is there now was

@@ -201,3 +201,9 @@ test "a file that moves to another team is logged, and counts only where it ends
     == [moves.Move { from: "hr/claim", to: "finance/claim", kind: :file }]
   expect work_seen() == Work { files: 1, bytes: 5 }
 }
+
+test "a link at the top of the share isn't a team, and the watcher says so" {
+  file_details.make_symlink("hr", "share/people")
+  watch_while(() => pause(1s))
+  expect batches()[0].teams == ["finance", "hr"] and Log.lines[0].contains("people")
+}

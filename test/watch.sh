@@ -12,9 +12,9 @@ wait_for() {
   exit 1
 }
 
-# start LOG: starts a watcher, and waits until it's watching.
+# start LOG [OPTION...]: starts a watcher, and waits until it's watching.
 start() {
-  "$PROGRAM" watch share --log "$1" 2> "$1.err" &
+  "$PROGRAM" watch share --log "$@" 2> "$1.err" &
   watcher=$!
   wait_for grep -qs watching "$1.err"
 }
@@ -74,3 +74,14 @@ cat moves/*.jsonl > out
 expect_in out '{"from":"hr/rota","to":"tax/rota","kind":"file"}'
 expect_in out '{"from":"hr/case","to":"tax/case","kind":"folder"}'
 expect_in out '{"path":"tax/case/notes","size":6}'
+
+# A recycle bin isn't a team, though a team may have a folder of that name.
+mkdir share/.recycle share/hr/.recycle
+start bin --exclude .recycle
+mv share/tax/rota share/.recycle
+echo kept > share/hr/.recycle/file
+stop
+cat bin/*.jsonl > out
+expect_in out '"teams":["hr","tax"]'
+expect_in out '{"path":"hr/.recycle/file","size":5}'
+if grep -F '".recycle' out; then exit 1; fi
