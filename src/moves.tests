@@ -4,11 +4,13 @@ fn event(kind: unix.ChangeKind, path: Str, move_id: Int = 0) -> unix.Change {
   unix.Change { id: 1, kind, move_id, name: path.bytes }
 }
 
-fn moves_in(events: [unix.Change]) -> List<Move> {
+// Every file was last modified at `date`, and the events are `gap` apart.
+fn moves_in(events: [unix.Change], date: Moment = noon - 24h, gap: Duration = 1s) -> List<Move> {
   var spotter = Spotter.new(), found = List<Move>()
-  for change in events {
-    if spotter.note(change, noon) is some(move) { found.push(move) }
-    spotter.forget_old(noon + 1s)
+  for at, change in events {
+    now = noon + gap * at
+    if spotter.note(change, now, _ => date) is some(move) { found.push(move) }
+    spotter.forget_old(now)
   }
 
   found
@@ -29,9 +31,24 @@ test "a rename within a team, or of a team's own folder, isn't a move" {
   expect moves_in([event(:moved_away, from, 1), event(:moved_here, to, 1)]).is_empty()
 }
 
-test "a file that leaves the share is forgotten" {
+test "half a move is forgotten" {
   var spotter = Spotter.new()
-  _ = spotter.note(event(:moved_away, "hr/a", 1), noon)
+  _ = spotter.note(event(:moved_away, "hr/a", 1), noon, _ => none)
+  _ = spotter.note(event(:created, "hr/b"), noon, _ => none)
   spotter.forget_old(noon + 2m)
-  expect spotter.departures.is_empty()
+  expect spotter.departures.is_empty() and spotter.new_files.is_empty()
+}
+
+test "a copy whose original is then removed is a move, however long it takes" {
+  writes = List.filled(each(0, 10), event(:written, "tax/in/a"))
+  events = [event(:created, "tax/in/a")] + writes + [event(:removed, "hr/a")]
+  expect moves_in(events, gap: 50s) == [Move { from: "hr/a", to: "tax/in/a", kind: :copied }]
+}
+
+test "two files that only share a name aren't" {
+  events = [event(:created, "tax/export.csv"), event(:removed, "hr/export.csv")]
+  expect moves_in(events, date: noon).is_empty()
+  expect moves_in(events, gap: 61s).is_empty()
+  expect moves_in(events.reversed()).is_empty()
+  expect moves_in([event(:created, "hr/new/a"), event(:removed, "hr/a")]).is_empty()
 }

@@ -97,7 +97,8 @@ fn Watcher.read_events(edit self, wait: Duration) {
       :unreadable => @add_unreadable(change.name)
       else => {
         @pending.note(change)
-        if @spotter.note(change, now) is some(move) { @pending.moves.push(move) }
+        found = @spotter.note(change, now, path => modified(@share, path))
+        if found is some(move) { @pending.moves.push(move) }
       }
     }
   }
@@ -134,6 +135,12 @@ fn in_share(share: Path, path: Str) -> Path {
   } else {
     share.inside(path) else panic("the kernel gives plain paths")
   }
+}
+
+// A file that can't be looked at is logged as unseen when its batch is measured.
+fn modified(share: Path, path: Str) -> Moment? {
+  file = try (io.stat_no_follow(in_share(share, path)) catch _ { none })
+  file.modified.moment()
 }
 
 fn is_still_unreadable(share: Path, folder: Str) -> Bool {

@@ -67,12 +67,15 @@ rm -r share/tax/000*
 
 mkdir share/hr/case
 echo notes > share/hr/case/notes
+touch -d yesterday share/hr/leave
 start moves
 mv share/hr/rota share/hr/case share/tax
+cp -p share/hr/leave share/tax && rm share/hr/leave  # as mv does between two disks
 stop
 cat moves/*.jsonl > out
 expect_in out '{"from":"hr/rota","to":"tax/rota","kind":"file"}'
 expect_in out '{"from":"hr/case","to":"tax/case","kind":"folder"}'
+expect_in out '{"from":"hr/leave","to":"tax/leave","kind":"copied"}'
 expect_in out '{"path":"tax/case/notes","size":6}'
 
 # A recycle bin isn't a team, though a team may have a folder of that name.
