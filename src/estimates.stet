@@ -94,7 +94,7 @@ fn rehearse(team: Team, rehearsal: Rehearsal, copier: Copier) -> Week {
 }
 
 // A week with a gap can't show that a window is quiet, but it can still be the worst.
-pub fn estimate(team: Team, weeks: [Rehearsal], copier: Copier, min_weeks: Size) -> Estimate {
+pub fn estimate(team: Team, weeks: [Rehearsal], copier: Copier, min_weeks: Int) -> Estimate {
   require min_weeks >= 1
   claim (result is :known(_, _)) == is_well_known(team, weeks, min_weeks)
   claim if result is :known(_, worst) {

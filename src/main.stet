@@ -71,7 +71,7 @@ Plan is cli.Cli {
 
 type FileTime = Duration where it >= 0s, "can't be negative"
 type Lead = Duration where it > 0s, "must be more than zero"
-type Count = Size where it >= 1, "must be at least 1"
+type Count = Int where it >= 1
 
 fn watch(share: Path, options: Watch) -> u8 {
   log = options.log.path()

@@ -11,8 +11,8 @@ import ./windows { Window }
 pub data Terms {
   copier: Copier,
   lead: Duration,  // from the start of the earlier copy to the start of the window
-  min_weeks: Size,
-  trade_days: Size,
+  min_weeks: Int,
+  trade_days: Int,
 } where lead >= 0s, min_weeks >= 1
 
 // What's known about one window.
