@@ -24,6 +24,9 @@ stop() {
   wait "$watcher"
 }
 
+# is_logged LOG TEXT
+is_logged() { grep -qsF -- "$2" "$1"/*.jsonl; }
+
 # expect_in FILE TEXT
 expect_in() {
   grep -qF -- "$2" "$1" || { echo "expected '$2' in $1, but got: $(head -c 2000 "$1")"; exit 1; }
@@ -88,3 +91,15 @@ cat bin/*.jsonl > out
 expect_in out '"teams":["hr","tax"]'
 expect_in out '{"path":"hr/.recycle/file","size":5}'
 if grep -F '".recycle' out; then exit 1; fi
+
+# Every file of a large folder is counted when it arrives.
+for folder in $(seq 100); do
+  mkdir -p "archive/$folder"
+  (cd "archive/$folder" && touch $(seq 500))
+done
+start large
+mv archive share/tax
+wait_for is_logged large tax/archive
+stop
+"$PROGRAM" hours --log large --files > out
+test "$(grep -c ' tax/archive/' out)" = 50000
