@@ -24,7 +24,7 @@ pub data Batch {
   teams: List<Text>? = none,  // only given if it's the first batch of an hour, or they've changed
   changes: List<Change> = [],
   moves: List<Move> = [],
-  unseen: List<Text> = [],  // the paths whose changes couldn't be seen
+  unseen: List<Text> = [],  // a path for each team whose changes couldn't all be seen
 }
 
 // Events were lost at some time in the hour, and they could have been any team's.

@@ -11,6 +11,7 @@ import ./leftover { Change, FileSize }
 import ./mounts { Mounts }
 import ./moves { Spotter }
 import ./recorder { Pending }
+import ./teams
 
 pub table Problem | message: LogLine {
   share_gone      | "the share was removed, moved or unmounted"
@@ -166,13 +167,14 @@ fn Watcher.end_batch(edit self) {
   if cut.next_from != cut.to { Log.line("the watcher was held up, or the clock was set") }
 
   hour = hours.containing(@from)
-  teams = (hour, @list_teams())
+  listing = (hour, @list_teams())
   unseen = @unreadable.keys() + @mounts.remote_folders()
   var batch = Batch { from: @from, to: cut.to, moves: @pending.moves, unseen }
   @measure(edit batch)
-  if @logged_teams != teams { batch.teams = teams.1 }
+  batch.unseen = teams.one_each(batch.unseen)
+  if @logged_teams != listing { batch.teams = listing.1 }
   journal.add(@log, hour, :watched(batch))
-  (@from, @pending, @logged_teams) = (cut.next_from, Pending {}, teams)
+  (@from, @pending, @logged_teams) = (cut.next_from, Pending {}, listing)
   @spotter.forget_old(@from)
   share = @share
   @unreadable.retain(folder => is_still_unreadable(share, folder))
