@@ -2,6 +2,7 @@ import clock { FakeClock, FakeRandom }
 import file_details
 import system { Disks, FakeDisk, FakeLog }
 import unix { FakeWatch }
+import ./coverage
 import ./leftover { Work }
 
 fn office() -> FakeDisk {
@@ -206,4 +207,50 @@ test "a link at the top of the share isn't a team, and the watcher says so" {
   file_details.make_symlink("hr", "share/people")
   watch_while(() => pause(1s))
   expect batches()[0].teams == ["finance", "hr"] and Log.lines[0].contains("people")
+}
+
+// Someone saves a new file every ten minutes. The watcher starts just after an hour begins.
+fn watch_four_hours(disk_fails_after: Duration = forever) {
+  watch_while(
+    () => for i in 0..24 {
+      if 10m * i == disk_fails_after { Fs.write_errors_one_in = 1 }
+      Fs.files["share/hr/{i}"] = [1]
+      Watch.after(0s, :written, "share/hr/{i}")
+      pause(10m)
+    }
+  )
+}
+
+fn files_in_seen_hours() -> List<Size> {
+  journal.logged_hours("log").filter_map(hour => {
+    logged = journal.read("log", hour)
+    if coverage.status(logged, hour, "hr") is not :seen { return none }
+    changes = logged.flat_map(entry => if entry is :watched(batch) { batch.changes } else { [] })
+    leftover.work_after(changes).files
+  })
+}
+
+test "after a power cut, an hour that counts as seen has all its files" {
+  Fs.garbles_torn_writes = true
+  watch_four_hours()
+  expect files_in_seen_hours() == [6, 6, 6]
+  Disk.restart(each(0..10))
+  expect files_in_seen_hours().all(files => files == 6)
+}
+
+test "the hour in which the disk fails isn't seen" {
+  expect watch_four_hours(disk_fails_after: 170m) fails io.Error { .. }
+  expect files_in_seen_hours() == [6]
+}
+
+test "the share is left as it was" {
+  before = copy Fs.files
+  watch_while(() => {
+    Watch.after(0s, :written, "share/hr/old")
+    Watch.emit(-1, :events_lost, false, 0, [])
+    pause(2m)
+  })
+
+  Fs.files.retain((path, _) => path == "log/lock" or not path.starts_with("log/"))
+  expect Fs.files == before
 }
