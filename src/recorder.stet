@@ -32,9 +32,10 @@ pub fn cut(from: Moment, now: Moment) -> Cut {
 }
 
 // The hours that a loss may have touched, if it came to light during a wait from `began` to `now`.
-// The kernel reports an overflow after the events that did fit, so it happened a little earlier.
+// The kernel reports an overflow after the events that did fit, so it happened a little earlier,
+// and those events may have been held up for `max_delay` without leaving a gap.
 pub fn hours_of_loss(began: Moment, now: Moment) -> List<hours.Hour> {
-  first = hours.containing(min(began, now) - max_delay)
+  first = hours.containing(min(began, now) - max_delay - 1m)
   List.filled_by(hours.containing(max(began, now)) - first + 1, i => first + i)
 }
 

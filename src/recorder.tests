@@ -13,6 +13,7 @@ test "a stall, or a clock that's set back, leaves a gap" {
 test "a loss that's noticed as an hour begins may belong to the one before" {
   expect hours_of_loss(nine + 5m, nine + 6m) == [9]
   expect hours_of_loss(nine + 1s, nine + 2s) == [8, 9]
+  expect hours_of_loss(nine + 35s, nine + 36s) == [8, 9]
   expect hours_of_loss(nine + 5m, nine + 2h) == [9, 10, 11]
 }
 
