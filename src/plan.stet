@@ -113,6 +113,14 @@ pub fn make(seen: History, allowed: [Window], terms: Terms, local: Zone) -> Plan
     }
   }
 
+  // Each team is in one group, and regular partners are in the same one.
+  claim every team in 0..seen.teams.size { result.groups.count(group => group.has(team)) == 1 }
+  claim every group in result.groups {
+    every trade in result.trades {
+      if trade.days.size >= terms.trade_days { group.has(trade.first) == group.has(trade.second) }
+    }
+  }
+
   // No group is left out while a window that's known for it has room.
   claim every job, group in result.groups {
     every window, outlook in result.outlooks {
