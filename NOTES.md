@@ -16,3 +16,27 @@
 4. Teams that regularly trade files move in the same window, or not at all.
 5. No team is left out of the schedule while a window that's known to suit it has room.
 6. The watcher never changes anything in the teams' folders.
+
+## Other rules
+- A file that's gone by the time of the final copy costs nothing. A renamed file, or one in a renamed
+  folder, is copied again. A file that's opened for writing and closed counts as changed, and a new
+  mode or owner doesn't.
+- Files at the top of the share belong to no team, and a link there isn't a team.
+- The teams are the folders that the watcher saw last. The hours before a folder was made or
+  renamed are unknown for it.
+- An overflow, a failed watch, a mount or unmount inside the share, and a damaged line in the log are
+  lost events for every team. A loss in an hour's first minutes also spoils the hour before.
+- A file or folder that can't be read, is mounted from another machine, or is a folder over 3,072
+  bytes deep is lost events for its own team. A share that's on another machine is refused.
+- A watcher that's more than 30 s late, or whose clock is set back past the start of its minute,
+  leaves a gap as if it had been stopped. It exits if it can't write its log.
+- A week with a gap doesn't count toward `--weeks`, but what was seen in it can be the worst week.
+- The log is in hours of UTC, and a lead and a window are rounded outward to those.
+- Weeks are compared at the same time on the local clock. A window at a time that the clocks skip is
+  refused, and one at a time that they repeat means the first.
+- A window that has already begun is skipped, with a warning. Windows that overlap are refused.
+- A move is a rename between teams. It's also a new file that keeps an older date, if one of its name
+  is removed from another team within a minute. A renamed folder is one move.
+- Trade is in either direction, and links groups: if A trades with B and B with C, all move together.
+- The teams in a window are copied one after another, and each is given its own worst week.
+- A speed is in bytes, with 1,000 to the kB. One in bits, such as `100Mb/s`, is refused.
