@@ -42,7 +42,8 @@ pub fn run(share: Path, log: Path, excluded: [Text] = []) {
     if entry.stat.kind == :link { Log.line("{entry.name} is a link, so it isn't watched") }
   }
 
-  Log.line("watching the folders of {watcher.list_teams().size} teams")
+  count = watcher.list_teams().size.with_noun("team's folder", "teams' folders")
+  Log.line("watching {system.unquoted_line(count)}")
 
   while not tasks.is_canceled() {
     watcher.read_events(recorder.due(watcher.from) - Clock.now())
