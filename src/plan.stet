@@ -33,6 +33,8 @@ pub data Plan {
 
 fn outlook_for(window: Window, seen: History, terms: Terms, local: Zone) -> Outlook {
   claim result.window == window and result.estimates.size == seen.teams.size
+  claim result.weeks == rehearsals.of(window, terms.lead, seen.hours, local)
+  claim every week in result.weeks { week.spans(window.length, terms.lead) }
   claim every team in 0..seen.teams.size {
     (result.estimates[team] is :known(_, _))
       == estimates.is_well_known(seen.teams[team], result.weeks, terms.min_weeks)
@@ -86,6 +88,14 @@ fn job_for(group: [Size], outlooks: [Outlook]) -> Job {
 }
 
 pub fn make(seen: History, allowed: [Window], terms: Terms, local: Zone) -> Plan {
+  // Each window is judged by its own weeks, over all of the lead and all of its length.
+  claim result.outlooks.size == allowed.size
+  claim every at, outlook in result.outlooks {
+    outlook.window == allowed[at]
+      and outlook.weeks == rehearsals.of(allowed[at], terms.lead, seen.hours, local)
+      and every week in outlook.weeks { week.spans(allowed[at].length, terms.lead) }
+  }
+
   // No window is given more estimated copying than it can hold.
   claim every window in 0..allowed.size {
     schedule.load(result.schedule.bookings, window) <= allowed[window].length.micros()

@@ -14,13 +14,13 @@ fn office() -> Sample {
 }
 
 // The teams that move in two hours on Wednesday night, and those in two hours on Saturday night.
-fn wednesday_and_saturday(log: Sample) -> List<Text> {
+fn wednesday_and_saturday(log: Sample, lead: Duration = 24h) -> List<Text> {
   seen = log.history()
   allowed = ["2027-03-03 22:00", "2027-03-06 22:00"].map(start => {
     Window { start: at(start), length: 2h }
   })
 
-  plan = make(seen, allowed, terms, Zone.new_utc())
+  plan = make(seen, allowed, Terms { ..terms, lead }, Zone.new_utc())
   List.filled_by(2, window => {
     booked = plan.schedule.bookings.filter(booking => booking.window == window)
     members = booked.flat_map(booking => plan.groups[booking.job]).sorted()
@@ -59,4 +59,14 @@ test "a busy window that's known beats one that only looks quiet" {
   for team in ["hr", "pay", "tax"] { log.change("2027-02-06 22:30", "{team}/a", 1) }
   if each(true, false) { log.overflow("2027-02-10 22:00") } else { log.forget("2027-02-10 22:00") }
   expect wednesday_and_saturday(log) == ["", "hr pay tax"]
+}
+
+test "a longer lead takes in the changes and the losses of the day before" {
+  var log = office()
+  log.change("2027-02-01 22:00", "pay/run", 2 * hour_of_bytes + 1)
+  expect wednesday_and_saturday(log, 47h) == ["hr pay tax", ""]
+  expect wednesday_and_saturday(log, 48h) == ["hr tax", "pay"]
+
+  log.overflow("2027-02-11 22:00")
+  expect wednesday_and_saturday(log, 48h) == ["hr tax", ""]
 }

@@ -14,14 +14,19 @@ pub data Rehearsal {
   closed_by: Hour,
 } where last_copy <= opens <= open_by <= closed_by
 
+// Whether its hours are those of a window of this length with this lead, each end being rounded
+// outward by less than an hour.
+pub spec fn Rehearsal.spans(self, length: Duration, lead: Duration) -> Bool {
+  hour = 1h.micros()
+  0 <= (@start - lead).micros() - @last_copy * hour < hour
+    and 0 <= @start.micros() - @opens * hour < hour
+    and 0 <= @open_by * hour - @start.micros() < hour
+    and 0 <= @closed_by * hour - (@start + length).micros() < hour
+}
+
 fn rehearsal_at(start: Moment, length: Duration, lead: Duration) -> Rehearsal {
   require length > 0s, lead >= 0s
-
-  // Its hours take in all of the time from the earlier copy to the end of the window.
-  spec hour = 1h.micros()
-  claim result.last_copy * hour <= (start - lead).micros()
-  claim result.opens * hour <= start.micros() <= result.open_by * hour
-  claim (start + length).micros() <= result.closed_by * hour
+  claim result.start == start and result.spans(length, lead)
 
   Rehearsal {
     start,
@@ -34,8 +39,12 @@ fn rehearsal_at(start: Moment, length: Duration, lead: Duration) -> Rehearsal {
 
 // Returns the window's rehearsals that reach into the `logged` hours, oldest first. They're at the
 // same time on the clock, since an office keeps to the clock when it changes for the summer.
+//
+// If a lead or a window is longer than a week, those that only repeat a part of another's logged
+// hours may be left out.
 pub fn of(window: Window, lead: Duration, logged: [Hour], local: Zone) -> List<Rehearsal> {
   require lead >= 0s
+  claim every week in result { week.spans(window.length, lead) }
 
   first = logged.first() else return []
   last = logged[logged.size - 1]

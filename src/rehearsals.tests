@@ -42,3 +42,26 @@ test "no week is missed" (days_ahead: u8, minute: u16, lead_hours: u8, logged_ho
   found = of(Window { start, length: 2h }, lead, [first, last], Zone.new_utc())
   expect found.map(rehearsal => rehearsal.start) == expected
 }
+
+test "no logged hour is missed, even if the lead or the window lasts for weeks" (
+  minute: u16,
+  lead_hours: u16,
+  length_hours: u16,
+) {
+  first = hour_at("2027-02-01 00:00")
+  last = first + 200
+  start = hours.start(last) + 1m * minute
+  (lead, length) = (1h * (lead_hours % 600), 1h * (1 + length_hours % 600))
+  found = of(Window { start, length }, lead, [first, last], Zone.new_utc())
+  for hour in first..=last {
+    var is_needed = false
+    for week in -15..5 {
+      then = start + 168h * week
+      if then - lead < hours.start(hour + 1) and hours.start(hour) < then + length {
+        is_needed = true
+      }
+    }
+
+    expect found.any(week => week.last_copy <= hour < week.closed_by) == is_needed
+  }
+}
