@@ -116,6 +116,17 @@ fn print_week(options: Week) {
 }
 
 fn print_plan(options: Plan) -> u8 {
+  // The plan is made on the terms that were asked for, and from the days that were asked for.
+  claim before plan.make(_, _, asked, _) {
+    asked.copier.bytes_per_second == options.speed.bytes_per_second
+      and asked.copier.per_file == options.per_file
+      and asked.lead == options.lead
+      and asked.min_weeks == options.weeks
+      and asked.trade_days == options.trade_days
+  }
+
+  claim before load(_, since, _) { since == options.since }
+
   local = zone.local(system.time_zone())
   var allowed = windows.parse(
     io.read_text(options.windows.path()),

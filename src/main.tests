@@ -1,5 +1,6 @@
 // These tests run the real main on a simulated machine.
 import server/scenarios { CommandResult, power_loss, run_command, start_command, wait, write_file }
+import ./samples { Sample }
 
 fn with_office(scene: fn()) {
   scenarios.run(
@@ -98,5 +99,75 @@ test "a plan that's asked for wrongly is refused" with scenarios {
 
     write_file("windows", "\nSaturday")
     expect run_command("{command} --speed 1M").stderr.starts_with("moving-hour: windows, line 2: ")
+  })
+}
+
+// Runs `scene` on a machine that has this log, and one window of an hour, on Monday 8 March.
+fn with_log(log: Sample, scene: fn(), time_zone: Str = "UTC0") {
+  scenarios.run(main, autostart: false, settings: ["TZ={time_zone}"], () => {
+    for (name, contents) in log.files() { write_file("log/{name}", contents) }
+    write_file("windows", "2027-03-08 11:00 1h\n")
+    scene()
+  })
+}
+
+fn two_weeks() -> Sample {
+  samples.idle(["hr", "tax"], "2027-02-05 00:00", "2027-02-16 00:00")
+}
+
+// Copies a byte a second.
+fn run_plan(options: Str = "") -> CommandResult {
+  run_command("plan --log log --windows windows --speed 1 {options}".trim())
+}
+
+test "teams move together if they trade on --trade-days days, which is three" with scenarios {
+  var log = two_weeks()
+  for day in 5..=7 { log.move("2027-02-0{day} 10:00", "hr/a", "tax/a") }
+  log.change("2027-02-15 10:00", "tax/archive", 3601)
+  with_log(log, () => {
+    expect run_plan().stdout.contains("Not scheduled: hr, tax, which move together\n")
+    expect run_plan("--trade-days 4").stdout.contains("Not scheduled: tax\n")
+
+    // That leaves two days of trade.
+    expect run_plan("--since 2027-02-06").stdout.contains("Not scheduled: tax\n")
+    expect run_plan("--since 2027-02-06 --trade-days 2").stdout.starts_with("Scheduled 0 of 2")
+  })
+}
+
+test "the earlier copy starts --lead before the window, which is a day" with scenarios {
+  var log = two_weeks()
+  log.change("2027-02-07 11:00", "tax/archive", 3601)
+  log.change("2027-02-14 10:59", "hr/archive", 3601)
+  with_log(log, () => {
+    expect run_plan("--lead 23h").stdout.starts_with("Scheduled 2 of 2")
+    expect run_plan().stdout.starts_with("Scheduled 1 of 2")
+    expect run_plan("--lead 48h").stdout.starts_with("Scheduled 0 of 2")
+  })
+}
+
+test "every report leaves out the days before --since, by the local clock" with scenarios {
+  var log = two_weeks()
+  log.overflow("2027-02-07 14:00")  // the last hour of that day in Tokyo
+  log.change("2027-02-07 15:00", "hr/a", 5)
+  with_log(log, time_zone: "JST-9", () => {
+    expect run_plan("--weeks 1 --since 2027-02-07").exit_code == 3
+    expect run_plan("--weeks 1 --since 2027-02-08").exit_code == 0
+
+    // What's left of the first week isn't a whole one.
+    expect run_plan("--since 2027-02-08").stdout.contains("throughout in 1 week, of the 2 needed")
+
+    expect run_command("hours --log log --since 2027-02-08").stdout
+      == "Mon 2027-02-08 00:00 JST  hr: 1 file, 5 B\n"
+    expect run_command("week --log log").stdout.contains("??")
+    expect not run_command("week --log log --since 2027-02-08").stdout.contains("??")
+  })
+}
+
+test "a window that has begun is skipped, though it hasn't ended" with scenarios {
+  with_log(two_weeks(), () => {
+    write_file("windows", "2027-03-01 08:59 4h\n2027-03-01 13:00 1h\n")
+    result = run_plan()
+    expect result.stderr == "moving-hour: skipping Mon 2027-03-01 08:59 UTC, which has passed\n"
+    expect result.exit_code == 0 and not result.stdout.contains("08:59")
   })
 }

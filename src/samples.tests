@@ -1,4 +1,5 @@
 // Logs for the tests to read.
+import json
 import time
 import ./history { History }
 import ./hours { Hour }
@@ -46,4 +47,12 @@ pub fn Sample.history(self) -> History {
   var seen = History.new(@names)
   for hour, entries in @entries { seen.add_hour(hour, entries) }
   seen
+}
+
+// The name and the contents of each of the log's files.
+pub fn Sample.files(self) -> List<(Text, Text)> {
+  @entries.map((hour, entries) => {
+    name = "{time.format(hours.start(hour)).first_bytes(13)}Z.jsonl"
+    (name, entries.map(entry => "{json.encode(entry)}\n").join(""))
+  })
 }
