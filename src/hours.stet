@@ -4,7 +4,11 @@
 // A count of hours since the start of 1970.
 pub type Hour = Int
 
-pub fn containing(moment: Moment) -> Hour { moment.seconds().floor_div(3600) }
+pub fn containing(moment: Moment) -> Hour {
+  claim 0 <= moment.micros() - result * 1h.micros() < 1h.micros()
+
+  moment.seconds().floor_div(3600)
+}
 
 // The first hour that begins at `moment` or later.
 pub fn first_from(moment: Moment) -> Hour { moment.micros().ceil_div(3_600_000_000) }

@@ -35,6 +35,9 @@ pub fn cut(from: Moment, now: Moment) -> Cut {
 // The kernel reports an overflow after the events that did fit, so it happened a little earlier,
 // and those events may have been held up for `max_delay` without leaving a gap.
 pub fn hours_of_loss(began: Moment, now: Moment) -> List<hours.Hour> {
+  claim result
+    == range_list(hours.containing(min(began, now) - 90s), hours.containing(max(began, now)) + 1)
+
   first = hours.containing(min(began, now) - max_delay - 1m)
   List.filled_by(hours.containing(max(began, now)) - first + 1, i => first + i)
 }

@@ -154,6 +154,18 @@ fn is_still_unreadable(share: Path, folder: Str) -> Bool {
 }
 
 fn Watcher.log_loss(self, began: Moment, cause: Cause) {
+  // The loss is in the log for every hour that it may have touched.
+  claim before journal.add(_, hour, entry) {
+    entry is :lost(_)
+      and last recorder.hours_of_loss(since, _) returned touched
+      and since == began
+      and touched.get(journal.add.calls.size) == hour
+  }
+
+  claim if succeeds {
+    last recorder.hours_of_loss(_, _) returned touched and journal.add.calls.size == touched.size
+  }
+
   Log.line("events were lost, so this hour is unknown")
   tasks.uncanceled(forever, () => {
     for hour in recorder.hours_of_loss(began, Clock.now()) {

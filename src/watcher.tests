@@ -254,3 +254,35 @@ test "the share is left as it was" {
   Fs.files.retain((path, _) => path == "log/lock" or not path.starts_with("log/"))
   expect Fs.files == before
 }
+
+// How the log has each of hr's hours.
+fn statuses() -> List<coverage.Status> {
+  journal.logged_hours("log").map(hour => coverage.status(journal.read("log", hour), hour, "hr"))
+}
+
+test "a loss at the turn of the hour spoils the hour before too, and a later one doesn't" {
+  cause = each(Cause.overflow, :watch_failed, :remounted)
+  is_at_the_turn = each(true, false)
+  watch_while(() => {
+    pause(if is_at_the_turn { 2h } else { 2h + 3m })
+    match cause {
+      :overflow => Watch.emit(-1, :events_lost, false, 0, [])
+      :remounted => mount_remote("/here/share/finance/scans")
+      else => Watch.read.answer_next(:failed(:busy))
+    }
+
+    pause(2h)
+  })
+
+  lost: coverage.Status = :missed(:everyones(cause))
+  expect statuses()
+    == [:unwatched, if is_at_the_turn { lost } else { :seen }, lost, :seen, :unwatched]
+}
+
+test "an hour in which the clock jumps ahead isn't seen, and nor are those that it skips" {
+  Clock.jump_after(90m, 2h)
+  watch_while(() => pause(3h))
+  logged = journal.logged_hours("log")
+  expect logged.map(hour => hour - logged[0]) == [0, 1, 3, 4, 5]
+  expect statuses() == [:unwatched, :unwatched, :unwatched, :seen, :unwatched]
+}
