@@ -54,7 +54,22 @@ pub data Pending {
 
 pub fn Pending.is_full(self) -> Bool { @files.size + @removed_folders.size >= full_batch }
 
+// Whether the file at an event's path may now be different from the copy that was last made.
+spec fn may_alter_contents(kind: unix.ChangeKind) -> Bool {
+  kind is not :metadata_changed | :watch_ended | :events_lost | :unreadable
+}
+
 pub fn Pending.note(edit self, change: unix.Change) {
+  // No change to a team's file is overlooked, and none that was noted earlier is forgotten.
+  spec named = system.decode_file_name(change.name)
+  claim if not change.is_folder and teams.is_inside(named) and may_alter_contents(change.kind) {
+    @files.get(named) is some(:contents)
+  }
+
+  claim every noted, touch in old @files {
+    if touch is :contents { @files.get(noted) is some(:contents) }
+  }
+
   path = system.decode_file_name(change.name)
   if change.is_folder {
     // The files of a folder that arrives are reported one by one.

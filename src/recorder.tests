@@ -27,3 +27,11 @@ test "a file is pending once, and a file outside the teams' folders isn't" {
 
   expect pending.files == Map.of_pairs([("hr/a", Touch.contents)])
 }
+
+test "any one event but new metadata is enough to make a file count" {
+  kind = each(unix.ChangeKind.created, :written, :closed_after_write, :moved_here)
+  var pending = Pending {}
+  pending.note(unix.Change { id: 1, kind: :metadata_changed, name: "hr/a".bytes })
+  pending.note(unix.Change { id: 1, kind, name: "hr/a".bytes })
+  expect pending.files == Map.of_pairs([("hr/a", Touch.contents)])
+}

@@ -75,6 +75,20 @@ test "new permissions aren't a change" {
   expect work_seen() == Work {}
 }
 
+test "a new date is a change, since a copier goes by dates" {
+  watch_while(() => {
+    now = system.FileTime.of(Clock.now())
+    file_details.set_times("share/hr/old", now, now)
+  })
+
+  expect work_seen() == Work { files: 1, bytes: 9 }
+}
+
+test "a write through a memory map counts when the file is closed, though its date is old" {
+  watch_while(() => Watch.after(0s, :closed_after_write, "share/hr/old"))
+  expect work_seen() == Work { files: 1, bytes: 9 }
+}
+
 test "batches follow on without a gap, and each hour's first one names the teams" {
   watch_while(() => pause(2h))
   all = batches()

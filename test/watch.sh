@@ -42,6 +42,21 @@ stop
 "$PROGRAM" hours --log saves --files > out
 expect_in out '50 B  hr/rota'
 
+# The kernel reports a write through a memory map only as a close.
+head -c 70 /dev/zero > share/hr/mapped
+start mapped
+python3 -c 'import mmap; f = open("share/hr/mapped", "r+b"); mmap.mmap(f.fileno(), 0)[0] = 1'
+stop
+"$PROGRAM" hours --log mapped --files > out
+expect_in out '70 B  hr/mapped'
+
+# A name can hold any byte but a slash, and two that would print alike are still two files.
+start names
+for name in 'x\376' 'x\377' 'x\ny' 'x\\y' '...'; do echo 1234 > "share/hr/$(printf "$name")"; done
+stop
+"$PROGRAM" hours --log names --files > out
+test "$(grep -c ' 5 B  hr/' out)" = 5
+
 # While the watcher is frozen, there are more events than the kernel will queue. Two files take
 # turns, since the kernel merges an event with the one before it.
 start flood
