@@ -31,7 +31,9 @@
 - A watcher that's more than 30 s late, or whose clock is set back past the start of its minute,
   leaves a gap as if it had been stopped. It exits if it can't write its log.
 - A week with a gap doesn't count toward `--weeks`, but what was seen in it can be the worst week.
-- The log is in hours of UTC, and a lead and a window are rounded outward to those.
+- The log is in hours of UTC, and a lead and a window are rounded outward to those. If a window opens
+  partway through an hour, its leftover work is the most of three: at that hour's start, at its end,
+  and at the minute of the opening.
 - Weeks are compared at the same time on the local clock. A window at a time that the clocks skip is
   refused, and one at a time that they repeat means the first.
 - A window that has already begun is skipped, with a warning. Windows that overlap are refused.

@@ -23,6 +23,10 @@ pub fn Copier.time_for(self, work: Work) -> Micros {
   (work.bytes * 1_000_000 + speed - 1) / speed + i128(work.files) * @per_file.micros()
 }
 
+fn Copier.slower_of(self, first: Work, second: Work) -> Work {
+  if @time_for(second) > @time_for(first) { second } else { first }
+}
+
 // What one rehearsal showed.
 pub data Week {
   start: Moment,
@@ -75,13 +79,16 @@ fn rehearse(team: Team, rehearsal: Rehearsal, copier: Copier) -> Week {
   claim result.is_whole == was_seen(team, rehearsal)
   claim result.time == copier.time_for(result.left)
   claim result.time >= copier.time_for(team.work_in(rehearsal.last_copy, rehearsal.open_by))
+  claim result.time
+    >= copier.time_for(team.work_in(rehearsal.last_copy, rehearsal.opens, rehearsal.past))
 
   var left = team.work_in(rehearsal.last_copy, rehearsal.open_by)
 
   // If the window opens partway through an hour, what that hour removed may still have been there.
-  if rehearsal.opens < rehearsal.open_by {
-    earlier = team.work_in(rehearsal.last_copy, rehearsal.opens)
-    if copier.time_for(earlier) > copier.time_for(left) { left = earlier }
+  if rehearsal.past > 0 {
+    left = copier.slower_of(left, team.work_in(rehearsal.last_copy, rehearsal.opens))
+    left =
+      copier.slower_of(left, team.work_in(rehearsal.last_copy, rehearsal.opens, rehearsal.past))
   }
 
   Week {
@@ -100,6 +107,7 @@ pub fn estimate(team: Team, weeks: [Rehearsal], copier: Copier, min_weeks: Int) 
   claim if result is :known(_, worst) {
     every week in weeks {
       worst.time >= copier.time_for(team.work_in(week.last_copy, week.open_by))
+        and worst.time >= copier.time_for(team.work_in(week.last_copy, week.opens, week.past))
     }
   }
 

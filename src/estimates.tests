@@ -72,8 +72,16 @@ test "a window that opens on the half hour allows for both halves" {
   var log = three_weeks()
   log.change("2027-02-13 10:00", "hr/export", 500)
   log.change("2027-02-13 22:45", "hr/export", none)
-  expect worst_week(log, "22:30").left.bytes == 500
+  expect worst_week(log, each("22:30", "22:50")).left.bytes == 500
 
-  log.change("2027-02-13 22:15", "hr/late", 700)
+  log.change("2027-02-13 22:55", "hr/late", 700)
   expect worst_week(log, "22:30").left.bytes == 700
+}
+
+test "and for all that's there as it opens, though the hour began and ended with less" {
+  var log = three_weeks()
+  log.change("2027-02-13 10:00", "hr/export", 500)
+  log.change("2027-02-13 22:29", "hr/late", 700)
+  log.change("2027-02-13 22:30", "hr/export", none)
+  expect worst_week(log, "22:30").left.bytes == 1200
 }

@@ -1,6 +1,6 @@
 // The log, read into memory and arranged by team.
 import ./coverage { Status }
-import ./hours { Hour }
+import ./hours { Hour, Minutes }
 import ./journal { Batch, Entry }
 import ./leftover { Change, Work }
 import ./moves { Move }
@@ -9,23 +9,27 @@ import ./teams
 pub type Team {
   pub readonly name: Text,
   statuses: Map<Hour, Status> = Map(),
-  changes: List<Change> = [],     // oldest first
-  change_hours: List<Hour> = [],  // the hour of each change
+  changes: List<Change> = [],      // oldest first
+  change_minutes: List<Int> = [],  // the minute of each change, counted from the start of 1970
 }
 
 pub fn Team.status(self, hour: Hour) -> Status { @statuses.get(hour) else :unwatched }
 
-// The changes from the start of one hour to the start of another.
-pub fn Team.changes_in(self, from: Hour, to: Hour) -> [Change] {
-  require from <= to
-
-  @changes[@change_hours.partition_point(h => h < from)..@change_hours.partition_point(h => h < to)]
+fn Team.count_before(self, minute: Int) -> Size {
+  @change_minutes.partition_point(other => other < minute)
 }
 
-pub fn Team.work_in(self, from: Hour, to: Hour) -> Work {
+// The changes from the start of one hour to the start of another, or to some minutes `past` that.
+pub fn Team.changes_in(self, from: Hour, to: Hour, past: Minutes = 0) -> [Change] {
   require from <= to
 
-  leftover.work_after(@changes_in(from, to))
+  @changes[@count_before(from * 60)..@count_before(to * 60 + past)]
+}
+
+pub fn Team.work_in(self, from: Hour, to: Hour, past: Minutes = 0) -> Work {
+  require from <= to
+
+  leftover.work_after(@changes_in(from, to, past))
 }
 
 pub type History {
@@ -52,13 +56,17 @@ pub fn History.add_hour(edit self, hour: Hour, take entries: List<Entry>) {
     team.statuses[hour] = coverage.status(entries, hour, team.name)
   }
 
+  var minute = hour * 60
   for entry in take entries {
     :watched(batch) = take entry else continue
+
+    // If the clock was set back, the order of the log is still the order of the changes.
+    minute = batch.from.seconds().floor_div(60).clamp(minute, hour * 60 + 59)
     for move in take batch.moves { @moves.push((batch.from, move)) }
     for change in take batch.changes {
       edit team = @teams[@position_of(teams.of(change.path)) else continue]
       team.changes.push(change)
-      team.change_hours.push(hour)
+      team.change_minutes.push(minute)
     }
   }
 }

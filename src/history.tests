@@ -23,3 +23,16 @@ test "changes are sorted out by team and hour, for the teams that are there now"
   expect load("log", hours.start(2)).hours == [2, 4]
   expect load("log", hours.start(5)) fails NoTeams {}
 }
+
+test "a change stays in its hour and in the log's order, whatever the clock said" {
+  var history = History.new(["hr"])
+  history.add_hour(5, [-10, 40, 20, 90].map(minute => {
+    from = hours.start(5) + 1m * minute
+    :watched(Batch { from, to: from, changes: [Change { path: "hr/{minute}", size: 1 }] })
+  }))
+
+  hr = history.teams[0]
+  expect hr.changes_in(5, 5, 40).map(change => change.path) == ["hr/-10"]
+  expect hr.changes_in(5, 5, 41).map(change => change.path) == ["hr/-10", "hr/40", "hr/20"]
+  expect hr.changes_in(5, 6).size == 4
+}

@@ -2,7 +2,7 @@
 // would have been left to copy if the move had been then.
 import time
 import zone { LocalTime, Zone }
-import ./hours { Hour }
+import ./hours { Hour, Minutes }
 import ./windows { Window }
 
 // The log is kept by the hour, so the times are rounded outward to whole hours.
@@ -10,9 +10,10 @@ pub data Rehearsal {
   start: Moment,
   last_copy: Hour,  // the hour in which the copy before the final one begins
   opens: Hour,      // the hour in which the window begins
-  open_by: Hour,    // the same, or the next if it doesn't begin on the hour
+  past: Minutes,    // how far into that hour
+  open_by: Hour,    // that hour, or the next if it doesn't begin on the hour
   closed_by: Hour,
-} where last_copy <= opens <= open_by <= closed_by
+} where last_copy <= opens <= open_by <= closed_by, (past == 0) == (opens == open_by)
 
 // Whether its hours are those of a window of this length with this lead, each end being rounded
 // outward by less than an hour.
@@ -20,6 +21,7 @@ pub spec fn Rehearsal.spans(self, length: Duration, lead: Duration) -> Bool {
   hour = 1h.micros()
   0 <= (@start - lead).micros() - @last_copy * hour < hour
     and 0 <= @start.micros() - @opens * hour < hour
+    and 0 <= @opens * hour + @past * 1m.micros() - @start.micros() < 1m.micros()
     and 0 <= @open_by * hour - @start.micros() < hour
     and 0 <= @closed_by * hour - (@start + length).micros() < hour
 }
@@ -32,6 +34,7 @@ fn rehearsal_at(start: Moment, length: Duration, lead: Duration) -> Rehearsal {
     start,
     last_copy: hours.containing(start - lead),
     opens: hours.containing(start),
+    past: hours.minutes_past(start),
     open_by: hours.first_from(start),
     closed_by: hours.first_from(start + length),
   }

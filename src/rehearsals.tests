@@ -21,8 +21,14 @@ test "a summer window is rehearsed at the same time on the winter's clock" {
 test "parts of hours are rounded outward" {
   start = at("2027-02-06 22:30")
   opens = hour_at("2027-02-06 22:00")
-  expect rehearsal_at(start, 1h, 2h)
-    == Rehearsal { start, last_copy: opens - 2, opens, open_by: opens + 1, closed_by: opens + 2 }
+  expect rehearsal_at(start, 1h, 2h) == Rehearsal {
+    start,
+    last_copy: opens - 2,
+    opens,
+    past: 30,
+    open_by: opens + 1,
+    closed_by: opens + 2,
+  }
 }
 
 test "no week is missed" (days_ahead: u8, minute: u16, lead_hours: u8, logged_hours: u16) {
