@@ -125,6 +125,7 @@ pub fn make(seen: History, allowed: [Window], terms: Terms, local: Zone) -> Plan
 
   // Each team is in one group, and regular partners are in the same one.
   claim every team in 0..seen.teams.size { result.groups.count(group => group.has(team)) == 1 }
+  claim identical(result.trades, trades.in_history(seen, local))
   claim every group in result.groups {
     every trade in result.trades {
       if trade.days.size >= terms.trade_days { group.has(trade.first) == group.has(trade.second) }

@@ -17,10 +17,44 @@ pub data Trade {
 // One big tidy-up isn't a habit, so it's the days that count and not the files.
 pub fn Trade.is_regular(self, min_days: Int) -> Bool { @days.size >= min_days }
 
+// Whether a move was from one of a trade's teams to the other.
+spec fn Trade.is_about(self, move: Move, seen: History) -> Bool {
+  seen.position_of(teams.of(move.from)) is some(giver)
+    and seen.position_of(teams.of(move.to)) is some(taker)
+    and ((giver, taker) == (@first, @second) or (taker, giver) == (@first, @second))
+}
+
 // Returns the trades on the most days first.
 pub fn in_history(seen: History, local: Zone) -> List<Trade> {
+  // A trade has each day on which a file moved between its teams, in either direction.
+  claim every trade in result {
+    every (at, move) in seen.moves {
+      if trade.is_about(move, seen) { trade.days.has(local.to_local(at).date) }
+    }
+  }
+
+  // No move between two of today's teams is left out.
+  claim every (_, move) in seen.moves {
+    if seen.position_of(teams.of(move.from)) is not none
+        and seen.position_of(teams.of(move.to)) is not none {
+      any trade in result { trade.is_about(move, seen) }
+    }
+  }
+
   var trades = Map<(Size, Size), Trade>()
-  for (at, move) in seen.moves {
+  for done, (at, move) in seen.moves {
+    invariant every pair, trade in trades {
+      pair == (trade.first, trade.second) and trade.first <= trade.second
+    }
+
+    invariant every (then, earlier) in seen.moves[..done] {
+      if seen.position_of(teams.of(earlier.from)) is some(a)
+          and seen.position_of(teams.of(earlier.to)) is some(b) {
+        trades.get((min(a, b), max(a, b))) is some(trade)
+          and trade.days.has(local.to_local(then).date)
+      }
+    }
+
     giver = seen.position_of(teams.of(move.from)) else continue
     taker = seen.position_of(teams.of(move.to)) else continue
     (first, second) = (min(giver, taker), max(giver, taker))

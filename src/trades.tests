@@ -44,3 +44,23 @@ test "each team is in one group, with just the teams that it's linked to" (pairs
     for other in 0..6 { expect group.has(Size(other)) == is_linked[group[0]][other] }
   }
 }
+
+test "a trade has just the days and the moves of its two teams" (moved: [(u8, u8, u8)]) {
+  names = ["audit", "hr", "legal", "tax", "closed"]
+  var log = office(), expected = Map<(Int, Int), List<Int>>()
+  for (giver, taker, when) in moved {
+    (from, to, day) = (Int(giver % 5), Int(taker % 5), Int(when % 7) + 1)
+    if from == to { continue }
+    log.move("2027-02-0{day} 10:00", "{names[from]}/a", "{names[to]}/a")
+    if max(from, to) < 4 {
+      expected.get_or_insert((min(from, to), max(from, to)), []).push(day)
+    }
+  }
+
+  found = in_history(log.history(), Zone.new_utc())
+  expect found.size == expected.size and found.map(trade => -trade.days.size).is_sorted()
+  for trade in found {
+    days = expected[(Int(trade.first), Int(trade.second))]
+    expect trade.moves.size == days.size and trade.days.size == Set.of(days).size
+  }
+}
