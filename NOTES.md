@@ -30,6 +30,8 @@
   bytes deep is lost events for its own team. A share that's on another machine is refused.
 - A watcher that's more than 30 s late, or whose clock is set back past the start of its minute,
   leaves a gap as if it had been stopped. It exits if it can't write its log.
+- The watcher exits if the share's path comes to lead to another folder, as when a link is repointed
+  or a disk is mounted over it. The minute in which that happened is a gap.
 - A week with a gap doesn't count toward `--weeks`, but what was seen in it can be the worst week.
 - The log is in hours of UTC, and a lead and a window are rounded outward to those. If a window opens
   partway through an hour, its leftover work is the most of three: at that hour's start, at its end,

@@ -37,6 +37,10 @@ pub fn Mounts.remote_folders(self) -> List<Text> {
   @inside.filter(mount => mount.is_remote).map(mount => mount.path)
 }
 
+pub fn Mounts.local_folders(self) -> List<Text> {
+  @inside.filter(mount => not mount.is_remote).map(mount => mount.path)
+}
+
 fn with_slash(folder: Str) -> Text { "{folder.trim_suffix("/")}/" }
 
 // The kernel writes these four bytes in octal.

@@ -5,6 +5,7 @@ import io
 import system
 import tasks
 import unix
+import ./anchors { Anchors }
 import ./hours
 import ./journal { Batch, Cause, Loss }
 import ./leftover { Change, FileSize }
@@ -14,16 +15,20 @@ import ./recorder { Pending }
 import ./teams
 
 pub table Problem | message: LogLine {
-  share_gone      | "the share was removed, moved or unmounted"
+  share_gone      | "the share was removed, moved, replaced or unmounted"
   share_remote    | "the share is mounted from another machine, so watch it there"
 }
+
+// What the share lies on. The numbers are the anchors of its top, and of the disks inside it.
+data Ground { mounts: Mounts, top: Int?, disks: List<Int?> }
 
 type Watcher {
   share: Path,
   log: Path,
   excluded: List<Text>,
   tree: file_watch.TreeWatch,
-  mounts: Mounts,
+  anchors: Anchors,
+  ground: Ground,
   from: Moment,  // when the pending batch began
   pending: Pending = Pending {},
   spotter: Spotter = Spotter.new(),
@@ -33,10 +38,11 @@ type Watcher {
 
 // Watches until the task is canceled. `excluded` names folders at the top of the share.
 pub fn run(share: Path, log: Path, excluded: [Text] = []) {
-  mounted = read_mounts(share)
+  anchored = anchors.open(share)
+  ground = read_ground(share, anchored)
   patterns = excluded.map(name => "/{name}")
   tree = file_watch.watch_tree(share, patterns.map(pattern => pattern[..]))
-  var watcher = Watcher { share, log, excluded, tree, mounts: mounted, from: Clock.now() }
+  var watcher = Watcher { share, log, excluded, tree, anchors: anchored, ground, from: Clock.now() }
   watcher.find_unreadable()
   for entry in io.list(share) {
     if entry.stat.kind == :link { Log.line("{entry.name} is a link, so it isn't watched") }
@@ -60,18 +66,23 @@ pub fn run(share: Path, log: Path, excluded: [Text] = []) {
   })
 }
 
-fn read_mounts(share: Path) -> Mounts {
+fn read_ground(share: Path, anchored: Anchors) -> Ground {
   found = mounts.of_share(io.read("/proc/self/mounts"), io.real_path(share))
   if found.is_remote { fail Problem.share_remote }
-  found
+  Ground {
+    mounts: found,
+    top: anchored.number_of(share),
+    disks: found.local_folders().map(path => anchored.number_of(in_share(share, path))),
+  }
 }
 
 // Linux doesn't report a mount, or the changes on it until it's watched.
-fn Watcher.check_mounts(edit self) {
-  mounted = read_mounts(@share)
-  if mounted == @mounts { return }
+fn Watcher.check_ground(edit self) {
+  ground = read_ground(@share, @anchors)
+  if ground == @ground { return }
+  if ground.top != @ground.top { fail Problem.share_gone }
   @log_loss(@from, :remounted)
-  @mounts = mounted
+  @ground = ground
   @tree.rescan()
 }
 
@@ -175,13 +186,13 @@ fn Watcher.log_loss(self, began: Moment, cause: Cause) {
 }
 
 fn Watcher.end_batch(edit self) {
-  @check_mounts()
+  @check_ground()
   cut = recorder.cut(@from, Clock.now())
   if cut.next_from != cut.to { Log.line("the watcher was held up, or the clock was set") }
 
   hour = hours.containing(@from)
   listing = (hour, @list_teams())
-  unseen = @unreadable.keys() + @mounts.remote_folders()
+  unseen = @unreadable.keys() + @ground.mounts.remote_folders()
   var batch = Batch { from: @from, to: cut.to, moves: @pending.moves, unseen }
   @measure(edit batch)
   batch.unseen = teams.one_each(batch.unseen)

@@ -205,6 +205,58 @@ test "a mount is a loss, and if it's remote, its folder is unseen from then on" 
   expect batches().map(batch => batch.unseen.join(" ")) == ["", "hr/scans", "hr/scans"]
 }
 
+fn mount_local(place: Str) {
+  Fs.files["/proc/self/mounts"] = concat(["/dev/sdb1 {place} ext4 rw 0 0"])
+}
+
+test "a local disk is watched from when it's mounted" {
+  watch_while(() => {
+    pause(5m)
+    Fs.files["share/hr/disk/old"] = [1]  // No event says so.
+    mount_local("/here/share/hr/disk")
+    pause(2m)
+    save("hr/disk/a", 3)
+    pause(2m)
+  })
+
+  expect entries().count(entry => entry == :lost(Loss { cause: :remounted })) == 1
+  expect work_seen() == Work { files: 1, bytes: 3 }
+  expect batches().all(batch => batch.unseen.is_empty())
+}
+
+test "a disk that's unmounted and put back is a loss, though the table of mounts is the same" {
+  io.make_folders("share/hr/disk")
+  mount_local("/here/share/hr/disk")
+  is_put_back = each(false, true)
+  watch_while(() => {
+    pause(5m)
+    if is_put_back {
+      // As with an unmount, this ends the folder's watches.
+      io.remove("share/hr/disk")
+      io.make_folders("share/hr/disk")
+    }
+
+    pause(2m)
+  })
+
+  expect entries().has(:lost(Loss { cause: :remounted })) == is_put_back
+}
+
+test "the watcher stops if the share's path comes to lead somewhere else" {
+  io.rename("share", "first")
+  io.make_folders("second/hr")
+  file_details.make_symlink("first", "share")
+  expect watch_while(() => {
+    pause(70s)
+    io.remove("share")
+    file_details.make_symlink("second", "share")
+    save("hr/a", 3)
+    pause(5m)
+  }) fails Problem.share_gone
+
+  expect batches().size == 1
+}
+
 test "a file that moves to another team is logged, and counts only where it ends up" {
   watch_while(() => {
     save("hr/claim", 5)

@@ -118,3 +118,15 @@ wait_for is_logged large tax/archive
 stop
 "$PROGRAM" hours --log large --files > out
 test "$(grep -c ' tax/archive/' out)" = 50000
+
+# If the share's path comes to lead to another folder, the kernel goes on watching the old one. The
+# watcher has to fail, and not vouch for the time in which it saw nothing.
+mv share first
+mkdir -p second/hr
+ln -s first share
+start swapped
+ln -sfn second share
+echo unseen > share/hr/file
+if stop; then echo 'the swap went unnoticed'; exit 1; fi
+expect_in swapped.err 'the share was removed, moved, replaced or unmounted'
+if is_logged swapped '"watched"'; then echo 'it vouched for the swap'; exit 1; fi
