@@ -352,3 +352,83 @@ test "an hour in which the clock jumps ahead isn't seen, and nor are those that 
   expect logged.map(hour => hour - logged[0]) == [0, 1, 3, 4, 5]
   expect statuses() == [:unwatched, :unwatched, :unwatched, :seen, :unwatched]
 }
+
+// Any of these can be a file or a folder.
+table Place | path: Str {
+  a         | "hr/a"
+  ab        | "hr/ab"
+  in_a      | "hr/a/b"
+  deep_in_a | "hr/a/b/c"
+  theirs    | "finance/a"
+  in_theirs | "finance/a/b"
+}
+
+type Step =
+  | write(Place, u8)
+  | make_folder(Place)
+  | remove(Place)
+  | rename(Place, Place)
+  | rest(Bool)
+
+type Steps = List<Step> where it.size <= 14
+
+fn Place.full_path(self) -> Path { in_share("share", @path) }
+
+fn take_step(step: Step) {
+  match step {
+    :write(place, size) => {
+      io.make_folders(in_share("share", place.path.cut_last('/').0))
+      save(place.path, size)
+    }
+    :make_folder(place) => io.make_folders(place.full_path())
+    :remove(place) => io.remove_tree(place.full_path())
+    :rename(from, to) => io.rename(from.full_path(), to.full_path())
+    :rest(is_long) => pause(if is_long { 1m } else { 1s })
+  }
+}
+
+test "whatever people do, the log leaves just the new files on the disk to copy" (steps: Steps) {
+  watch_while(
+    () => for step in steps {
+      take_step(step) catch _ {}  // The disk refuses some, such as writing to a folder.
+    }
+  )
+
+  var on_disk = List<(Text, Int)>()
+  for path, contents in Fs.files {
+    if path.strip_prefix("share/") is some(name) and not name.ends_with("/old") {
+      on_disk.push((name, contents.size))
+    }
+  }
+
+  changes = batches().flat_map(batch => batch.changes)
+  logged: List<(Text, Int)> = leftover.final_saves(changes).map(at => {
+    (changes[at].path, changes[at].size else panic("a save has a size"))
+  })
+
+  expect logged.sorted() == on_disk.sorted()
+  expect entries().all(entry => entry is :watched(batch) and batch.unseen.is_empty())
+}
+
+test "a file counts at the size it has after a folder is removed and made again in one minute" {
+  io.make_folders("share/hr/x")
+  watch_while(() => {
+    io.remove_tree("share/hr/x")
+    io.make_folders("share/hr/x")
+    save("hr/x/a", 3)
+  })
+
+  expect work_seen() == Work { files: 1, bytes: 3 }
+}
+
+test "a rush of files ends a batch early, and leaves no gap" {
+  watch_while(() => {
+    for n in 0..2000 { Watch.after(0s, :removed, "share/hr/{n}") }
+    pause(5s)
+    save("hr/a", 3)
+  })
+
+  [rush, rest] = batches() else panic("there are two batches")
+  expect rush.changes.size == 2000 and rush.to == rest.from and rush.to - rush.from < 5s
+  expect work_seen() == Work { files: 1, bytes: 3 }
+}
