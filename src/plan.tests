@@ -70,3 +70,112 @@ test "a longer lead takes in the changes and the losses of the day before" {
   log.overflow("2027-02-11 22:00")
   expect wednesday_and_saturday(log, 48h) == ["hr tax", ""]
 }
+
+// The rest of this file checks whole plans against a model, which works from the events themselves
+// and shares nothing with the program. Its times are in minutes from the start of Monday 1
+// February.
+const week = 7 * 24 * 60
+const logged_weeks = 3
+const team_names: List<Text> = ["hr", "pay", "tax"]
+
+type Three = Int where 0 <= it <= 2
+type Quarter = Int where 0 <= it < 32  // All the action is in the first eight hours of a Monday.
+type Bytes = Int where 0 <= it <= 3000
+
+type What =
+  | save(team: Three, file: Three, size: Bytes)
+  | remove(team: Three, file: Three)
+  | overflow
+  | gap
+
+data Event { week: Three, quarter: Quarter, what: What }
+data Outage { quarter: Quarter, quarters_long: Three }
+
+fn Event.minute(self) -> Int { @week * week + @quarter * 15 }
+fn moment_of(minute: Int) -> Moment { at("2027-02-01 00:00") + 1m * minute }
+
+fn sample_of(events: [Event]) -> Sample {
+  var log = samples.idle(team_names, "2027-02-01 00:00", "2027-02-16 00:00")
+  for event in events {
+    when = "{moment_of(event.minute())}".first_bytes(16)
+    match event.what {
+      :save(team, file, size) => log.change(when, "{team_names[team]}/{file}", size)
+      :remove(team, file) => log.change(when, "{team_names[team]}/{file}", none)
+      :overflow => log.overflow(when)
+      :gap => {}
+    }
+  }
+
+  for event in events {
+    if event.what is :gap { log.leave_gap("{moment_of(event.minute())}".first_bytes(16)) }
+  }
+
+  log
+}
+
+fn bytes_left(events: [Event], team: Int, from: Int, to: Int) -> Int {
+  var sizes = [0, 0, 0]
+  for event in events.filter(event => from <= event.minute() < to) {
+    match event.what {
+      :save(whose, file, size) if whose == team => sizes[file] = size
+      :remove(whose, file) if whose == team => sizes[file] = 0
+      else => {}
+    }
+  }
+
+  sizes.sum()
+}
+
+// The seconds that a team needs in a window, or none if the window can't be recommended.
+fn model_need(events: [Event], team: Int, opens: Int, closes: Int, lead: Int) -> Int? {
+  var need = 0, whole_weeks = 0
+  for number in 0..logged_weeks {
+    start = number * week + opens
+    (from, to) = ((start - lead).floor_div(60) * 60, (number * week + closes).round_up(60))
+    during = events.filter(event => from <= event.minute() < to)
+    if during.any(event => event.what is :overflow) { return none }
+    if from >= 0 and not during.any(event => event.what is :gap) { whole_weeks += 1 }
+    for until in [start / 60 * 60, start, start.round_up(60)] {
+      need = max(need, bytes_left(events, team, from, until))
+    }
+  }
+
+  if whole_weeks >= 2 { need } else { none }
+}
+
+test "a plan fills no window past what the events need, and leaves nobody out who'd fit" (
+  unsorted: List<Event>,
+  outages: [Outage; 2],
+  lead_quarters: Quarter,
+) {
+  events = unsorted.sorted_by(event => event.minute())
+  lead = (lead_quarters + 1) * 15
+  spans = outages.map(outage => {
+    (outage.quarter * 15, (outage.quarter + outage.quarters_long + 1) * 15)
+  })
+
+  allowed = spans.map(((opens, closes)) => {
+    Window { start: moment_of(5 * week + opens), length: 1m * (closes - opens) }
+  })
+
+  seen = sample_of(events).history()
+  plan = make(seen, allowed, Terms { ..terms, lead: 1m * lead }, Zone.new_utc())
+  expect plan.groups == [[0], [1], [2]]
+  expect plan.moves_everyone() == [0, 1, 2].all(team => plan.schedule.is_booked(team))
+
+  for window, (opens, closes) in spans {
+    var room = (closes - opens) * 60
+    for booking in plan.schedule.bookings.filter(booking => booking.window == window) {
+      need = model_need(events, booking.job, opens, closes, lead) else panic("it's unknown there")
+      expect booking.time == i128(need) * 1_000_000
+      room -= need
+    }
+
+    expect room >= 0
+    for team in 0..3 {
+      if model_need(events, team, opens, closes, lead) is some(need) {
+        expect plan.schedule.is_booked(team) or need > room
+      }
+    }
+  }
+}

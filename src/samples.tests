@@ -41,6 +41,12 @@ pub fn Sample.overflow(edit self, when: Str) {
   @entries[hour_at(when)].push(:lost(Loss { cause: :overflow }))
 }
 
+// The watcher misses the last minute of that hour.
+pub fn Sample.leave_gap(edit self, when: Str) {
+  start = hours.start(hour_at(when))
+  @entries[hour_at(when)][0] = :watched(Batch { from: start, to: start + 59m, teams: @names })
+}
+
 pub fn Sample.forget(edit self, when: Str) { @entries.retain((hour, _) => hour != hour_at(when)) }
 
 pub fn Sample.history(self) -> History {
