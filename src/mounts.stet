@@ -4,7 +4,8 @@ import system
 
 const remote_kinds: List<Text> = [
   "nfs", "nfs4", "cifs", "smb3", "9p", "afs", "ceph", "gfs2", "lustre", "ocfs2", "virtiofs",
-  "fuse.ceph-fuse", "fuse.glusterfs", "fuse.rclone", "fuse.sshfs",
+  "beegfs", "gpfs", "vboxsf", "fuse.ceph-fuse", "fuse.gcsfuse", "fuse.glusterfs", "fuse.juicefs",
+  "fuse.rclone", "fuse.s3fs", "fuse.sshfs", "fuse.vmhgfs-fuse",
 ]
 
 pub data Mounts {

@@ -19,3 +19,14 @@ test "a share is remote if the nearest mount above it is" {
   expect of_share(mount_table, each("/srv/remote", "/srv/remote/teams")).is_remote
   expect not of_share(mount_table, each("/srv/remoter", "/")).is_remote
 }
+
+test "of two mounts at one place, the later counts" {
+  (local, remote) = ("/dev/sdb1 /srv ext4 rw 0 0", "pc:/x /srv nfs rw 0 0")
+  expect of_share("{local}\n{remote}", "/srv/share").is_remote
+  expect not of_share("{remote}\n{local}", "/srv/share").is_remote
+}
+
+test "a cluster's disk, a bucket and a virtual machine's shared folder are all remote" {
+  kind = each("gpfs", "beegfs", "ceph", "fuse.s3fs", "fuse.sshfs", "vboxsf", "virtiofs", "smb3")
+  expect of_share("elsewhere /srv {kind} rw 0 0", "/srv/share").is_remote
+}
