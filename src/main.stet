@@ -74,6 +74,11 @@ type Lead = Duration where it > 0s, "must be more than zero"
 type Count = Int where it >= 1
 
 fn watch(share: Path, options: Watch) -> u8 {
+  // Nothing is written until the log is known to be outside the share.
+  claim before io.make_private_folders(_) { io.is_within returned false }
+  claim before io.lock(_, _, _) { io.is_within returned false }
+  claim before watcher.run(_, _, _) { io.is_within returned false }
+
   log = options.log.path()
   if io.is_within(log, share) {
     return cli.report(cli.invalid("moving-hour", "the log can't be inside the share"))

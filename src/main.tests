@@ -1,5 +1,7 @@
 // These tests run the real main on a simulated machine.
-import server/scenarios { CommandResult, power_loss, run_command, start_command, wait, write_file }
+import server/scenarios {
+  CommandResult, power_loss, read_file, run_command, start_command, wait, write_file,
+}
 import ./samples { Sample }
 
 fn with_office(scene: fn()) {
@@ -31,6 +33,30 @@ test "the share has to exist, and can't hold the log" with scenarios {
   with_office(() => {
     expect run_command("watch nowhere --log log").exit_code == 1
     expect run_command("watch share --log share/hr/log").exit_code == 2
+  })
+}
+
+test "a log that's in the share by another name is refused, and nothing is made" with scenarios {
+  log = each("share", "share/log", "./share/hr/../tax/log")
+  with_office(() => {
+    expect run_command("watch share --log {log}").exit_code == 2
+    expect read_file("{log}/lock") is none
+  })
+}
+
+test "an excluded folder isn't a team, and nothing in it is logged" with scenarios {
+  with_office(() => {
+    expect run_command("watch share --log log --exclude hr/tax").exit_code == 2
+
+    watcher = start_command("watch share --log log --exclude tax")
+    wait(1s)
+    write_file("share/tax/returns", "1")
+    write_file("share/hr/tax/codes", "12")
+    wait_minutes(2)
+    watcher.signal(:term)
+    logged = read_file("log/2027-03-01T09Z.jsonl") else panic("there's a log")
+    expect logged.contains(`"teams":["hr"]`) and logged.contains("hr/tax/codes")
+    expect not logged.contains("returns")
   })
 }
 

@@ -36,6 +36,13 @@ watcher=
 trap 'kill -KILL $watcher 2> /dev/null || true' EXIT
 mkdir -p share/hr share/tax
 
+# The log can't get into the share by way of a link.
+ln -s share/hr back_door
+code=0
+timeout 30 "$PROGRAM" watch share --log back_door/log 2> out || code=$?
+test "$code" = 2
+test ! -e share/hr/log
+
 start saves
 for size in $(seq 50); do head -c "$size" /dev/zero > share/hr/rota; done
 stop
