@@ -133,7 +133,12 @@ mkdir -p second/hr
 ln -s first share
 start swapped
 ln -sfn second share
+swapped_by=$(date +%s%N)
 echo unseen > share/hr/file
 if stop; then echo 'the swap went unnoticed'; exit 1; fi
 expect_in swapped.err 'the share was removed, moved, replaced or unmounted'
-if is_logged swapped '"watched"'; then echo 'it vouched for the swap'; exit 1; fi
+
+# If a minute ended before the swap, that batch is rightly there.
+for end in $(grep -sho '"to":"[^"]*"' swapped/*.jsonl | cut -d '"' -f 4); do
+  test "$(date -d "$end" +%s%N)" -le "$swapped_by" || { echo "it vouched until $end"; exit 1; }
+done
