@@ -31,3 +31,8 @@ test "an overflow is everyone's loss, and an unseen folder is only its own team'
   expect status(entries, 9, "hr") == :seen
   expect status([minutes(0, 60, unseen: [""])], 9, "hr") is :missed(_)
 }
+
+test "an hour that never lists the teams isn't seen" {
+  start = hours.start(9)
+  expect status([:watched(Batch { from: start, to: start + 1h })], 9, "hr") == :unwatched
+}

@@ -36,3 +36,17 @@ test "a change stays in its hour and in the log's order, whatever the clock said
   expect hr.changes_in(5, 5, 41).map(change => change.path) == ["hr/-10", "hr/40", "hr/20"]
   expect hr.changes_in(5, 6).size == 4
 }
+
+test "the teams are those of the latest hour's last listing" {
+  log_hour(1, ["hr", "old"], [])
+  log_hour(1, ["hr", "new"], [])
+  expect load("log", none).teams.map(team => team.name).join(" ") == "hr new"
+}
+
+test "every move is kept, and belongs to the day on which its batch began" {
+  from = hours.start(24) - 1m
+  moved = ["a", "b"].map(name => Move { from: "hr/{name}", to: "tax/{name}", kind: :file })
+  var history = History.new(["hr", "tax"])
+  history.add_hour(23, [:watched(Batch { from, to: from + 1m, moves: moved })])
+  expect history.moves == moved.map(move => (from, move))
+}

@@ -39,9 +39,17 @@ test "a size below zero is damage" {
 }
 
 test "a loss outlasts a power cut" {
+  loss: Entry = :lost(Loss { cause: each(Cause.all) })
   io.make_folders("log")
   add("log", hour, batch_of("hr/a"))
-  add("log", hour, overflow)
+  add("log", hour, loss)
   Disk.restart(each(0..10))
-  expect read("log", hour).has(overflow)
+  expect read("log", hour).has(loss)
+}
+
+test "an hour that can't be read isn't taken for an empty one, since it may hold a loss" {
+  io.make_folders("log")
+  add("log", hour, overflow)
+  Fs.denied = [file]
+  expect read("log", hour) fails io.Error { reason: :denied, .. }
 }

@@ -15,6 +15,10 @@ test "the mounts inside a share are found" {
   }
 }
 
+test "the kernel's escapes are undone" {
+  expect unescape(`a\040b\011c\012d\134040`) == "a b\tc\nd\\040".bytes
+}
+
 test "a share is remote if the nearest mount above it is" {
   expect of_share(mount_table, each("/srv/remote", "/srv/remote/teams")).is_remote
   expect not of_share(mount_table, each("/srv/remoter", "/")).is_remote

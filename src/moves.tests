@@ -52,3 +52,18 @@ test "two files that only share a name aren't" {
   expect moves_in(events.reversed()).is_empty()
   expect moves_in([event(:created, "hr/new/a"), event(:removed, "hr/a")]).is_empty()
 }
+
+test "a slow copy isn't taken to have kept a date just because it began long ago" {
+  writes = List.filled(10, event(:written, "tax/a"))
+  events = [event(:created, "tax/a")] + writes + [event(:removed, "hr/a")]
+  expect moves_in(events, date: noon, gap: 50s).is_empty()
+}
+
+test "two folders that share a name aren't a copy" {
+  events = [event(:created, "tax/2026"), event(:removed, "hr/2026")]
+  expect moves_in(events.map(change => unix.Change { ..change, is_folder: true })).is_empty()
+}
+
+test "the halves of a rename are paired across the end of a batch" {
+  expect moves_in([event(:moved_away, "hr/a", 1), event(:moved_here, "tax/a", 1)]).size == 1
+}

@@ -66,6 +66,10 @@ pub fn Pending.note(edit self, change: unix.Change) {
     @files.get(named) is some(:contents)
   }
 
+  claim if change.is_folder and change.kind is :removed | :moved_away {
+    @removed_folders.has(named)
+  }
+
   claim every noted, touch in old @files {
     if touch is :contents { @files.get(noted) is some(:contents) }
   }

@@ -22,9 +22,9 @@ with Fs, Disk, Disks, FileInfo, FileControl = office(),
 fn pause(time: Duration) { _ = tasks.sleep(time) }
 
 // Runs the watcher while people work, and stops it as soon as they've finished.
-fn watch_while<E>(work: concurrent fn() fails E) {
+fn watch_while<E>(work: concurrent fn() fails E, excluded: [Text] = []) {
   tasks.cancel_when(
-    () => run("share", "log"),
+    () => run("share", "log", excluded),
     () => {
       pause(1s)
       work() catch _ { panic("the work failed") }
@@ -351,6 +351,104 @@ test "an hour in which the clock jumps ahead isn't seen, and nor are those that 
   logged = journal.logged_hours("log")
   expect logged.map(hour => hour - logged[0]) == [0, 1, 3, 4, 5]
   expect statuses() == [:unwatched, :unwatched, :unwatched, :seen, :unwatched]
+}
+
+test "a loss that comes to light after a long wait spoils every hour of the wait" {
+  cause = each(Cause.overflow, :watch_failed, :remounted)
+  Clock.jump_after(90m + 10s, 2h)
+  watch_while(() => {
+    pause(90m + 20s)
+    match cause {
+      :overflow => Watch.emit(-1, :events_lost, false, 0, [])
+      :remounted => mount_remote("/here/share/finance/scans")
+      else => {
+        Fs.max_watches = 1
+        io.make_folders("share/hr/new")
+      }
+    }
+
+    pause(1m)
+  })
+
+  lost: coverage.Status = :missed(:everyones(cause))
+  if cause is :watch_failed {
+    // The long wait ends with the new folder's event, and it's the next one that fails.
+    expect statuses() == [:unwatched, :unwatched, lost]
+  } else {
+    expect statuses() == [:unwatched, lost, lost, lost]
+  }
+}
+
+test "if the clock is set back, the batches follow it, and no file is lost" {
+  Clock.jump_after(90s, -30m)
+  watch_while(() => {
+    pause(2m)
+    save("hr/a", 3)
+    pause(2m)
+  })
+
+  [found] = batches().filter(batch => batch.changes.has(Change { path: "hr/a", size: 3 })) else {
+    panic("the file is in one batch")
+  }
+
+  expect Clock.now() - 3m < found.to < Clock.now()
+}
+
+test "a team that comes or goes partway through an hour is only seen in its whole hours" {
+  watch_while(() => {
+    pause(90m)
+    io.rename("share/hr", "share/people")
+    pause(1h)
+    io.rename("share/people", "share/hr")
+    pause(2h)
+  })
+
+  expect statuses() == [:unwatched, :unwatched, :unwatched, :seen, :unwatched]
+}
+
+test "a folder that was locked while events were lost is found" {
+  watch_while(() => {
+    Fs.files["share/hr/private/a"] = [1]  // No event says so.
+    Fs.denied = ["share/hr/private"]
+    Watch.emit(-1, :events_lost, false, 0, [])
+    pause(2m)
+  })
+
+  expect batches().map(batch => batch.unseen.join(" "))
+    == ["hr/private", "hr/private", "hr/private"]
+}
+
+test "each team has one unseen path until its locked folders go, and an excluded folder has none" {
+  for path in ["hr/x", "hr/y", "finance/x", "lost+found"] {
+    io.make_folders(in_share("share", path))
+    file_details.chmod(in_share("share", path), 0)
+  }
+
+  watch_while(excluded: ["lost+found"], () => {
+    io.remove("share/finance/x")
+    pause(1m)
+  })
+
+  unseen_teams = batches().map(batch => batch.unseen.map(path => copy teams.of(path)).sorted())
+  expect unseen_teams.map(names => names.join(" ")) == ["finance hr", "hr"]
+}
+
+test "a link counts as itself, and not as what it leads to" {
+  watch_while(() => file_details.make_symlink("old", "share/hr/link"))
+  expect work_seen() == Work { files: 1, bytes: 3 }
+}
+
+test "a copy is only a move if it kept the original's date" {
+  keeps_date = each(true, false)
+  watch_while(() => {
+    io.create_new("share/finance/form", none).add("new")
+    date = system.FileTime.of(Clock.now() - if keeps_date { 1m } else { 0s })
+    file_details.set_times("share/finance/form", date, date)
+    Watch.after(1s, :removed, "share/hr/form")
+    pause(2s)
+  })
+
+  expect batches().flat_map(batch => batch.moves).size == if keeps_date { 1 } else { 0 }
 }
 
 // Any of these can be a file or a folder.
