@@ -85,3 +85,12 @@ test "and for all that's there as it opens, though the hour began and ended with
   log.change("2027-02-13 22:30", "hr/export", none)
   expect worst_week(log, "22:30").left.bytes == 1200
 }
+
+test "the files saved in a window are counted over all of its hours" {
+  var log = three_weeks()
+  for when in ["13 21:59", "13 22:40", "13 23:00", "14 00:20", "14 01:00"] {
+    log.change("2027-02-{when}", "hr/{when}", 1)
+  }
+
+  expect worst_week(log, "22:30").interrupted == 3
+}

@@ -142,6 +142,9 @@ pub fn make(seen: History, allowed: [Window], terms: Terms, local: Zone) -> Plan
     }
   }
 
+  // It's only called the best if the search said so.
+  claim last search.propose returned found and result.is_best == found.is_best
+
   outlooks = allowed.map(window => outlook_for(window, seen, terms, local))
   traded = trades.in_history(seen, local)
   groups = trades.groups(seen.teams.size, traded, terms.trade_days)

@@ -71,6 +71,22 @@ test "a longer lead takes in the changes and the losses of the day before" {
   expect wednesday_and_saturday(log, 48h) == ["hr tax", ""]
 }
 
+test "if there's only room for one group, it's the one with more teams" {
+  var log = office()
+  log.overflow("2027-02-03 22:00")
+  for day in 1..=3 { log.move("2027-02-0{day} 10:00", "hr/a", "pay/a") }
+  log.change("2027-02-06 15:00", "hr/a", 2 * hour_of_bytes)
+  log.change("2027-02-06 15:00", "tax/a", 1)
+  expect wednesday_and_saturday(log) == ["", "hr pay"]
+}
+
+test "a group avoids a window in which any of its teams works" {
+  var log = office()
+  for day in 1..=3 { log.move("2027-02-0{day} 10:00", "hr/a", "pay/a") }
+  log.change("2027-02-03 23:00", "{each("hr", "pay")}/night job", 1)
+  expect wednesday_and_saturday(log) == ["tax", "hr pay"]
+}
+
 // The rest of this file checks whole plans against a model, which works from the events themselves
 // and shares nothing with the program. Its times are in minutes from the start of Monday 1
 // February.

@@ -44,18 +44,22 @@ fn score(jobs: [SmallJob], capacities: [Small], windows: [Int]) -> (Int, Int, In
   (left_out, interrupted, used.sum())
 }
 
-test "it's as good as trying every schedule" (small: SmallJobs, capacities: [Small; 3]) {
+test "it's as good as trying every schedule" (small: SmallJobs, capacities: [Small; 3], few: u8?) {
   jobs = small.map(job => Job {
     team_count: if job.is_pair { 2 } else { 1 },
     costs: job.costs.map(cost => cost.map(((time, interrupted)) => Cost { time, interrupted })),
   })
 
+  steps = if few is some(count) { Int(count) } else { usual_steps }
+  proposal = propose(jobs, capacities.map(time => Micros(time)), steps)
   var windows = List.filled(small.size, 3)
-  for slot in propose(jobs, capacities.map(time => Micros(time))).slots {
-    windows[slot.job] = slot.window
-  }
+  for slot in proposal.slots { windows[slot.job] = slot.window }
 
   found = score(small, capacities, windows) else panic("the proposal isn't allowed")
+
+  // With only a few steps it may give up, but then it has to say so.
+  if few is not none and not proposal.is_best { return }
+  expect proposal.is_best
   for code in 0..4.pow(small.size) {
     other = List.filled_by(small.size, at => code / 4.pow(at) % 4)
     if score(small, capacities, other) is some(rival) { expect found <= rival }

@@ -13,6 +13,10 @@ test "windows are read in local time, and sorted" {
   ]
 }
 
+test "a window may be short" {
+  expect parse("2027-02-06 22:00 1m", berlin())[0].length == 1m
+}
+
 test "a mistake is reported with its line" {
   line = each(
     "Saturday 22:00 4h",
