@@ -40,3 +40,12 @@ test "the week shows each hour's busiest count, and never shows an unknown hour 
     Sun  ··············································??
     """
 }
+
+test "a quiet week doesn't hide a busy one before it" {
+  var log = samples.idle(["hr"], "2027-02-01 00:00", "2027-02-09 00:00")
+  for hour, files in [9, 99, 100, 999, 1000] {
+    for n in 0..files { log.change("2027-02-01 0{hour}:00", "hr/{n}", 1) }
+  }
+
+  expect by_week(log.history(), Zone.new_utc()).contains("Mon  ░░▒▒▓▓▓▓██··")
+}

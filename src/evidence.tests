@@ -60,3 +60,27 @@ test "a report shows the schedule, what's left out, and why" {
 
     """
 }
+
+test "a report gives the terms that were asked for, and says who a doubt is about" {
+  var log = samples.idle(["hr", "odd\nname", "pay"], "2027-02-01 00:00", "2027-02-08 00:00")
+  log.move("2027-02-01 10:00", "hr/a", "pay/a")
+  log.hide("2027-02-06 21:00", "odd\nname/private")
+
+  seen = log.history()
+  terms = Terms { copier: Copier { bytes_per_second: 1 }, lead: 50h, min_weeks: 1, trade_days: 1 }
+  allowed = ["2027-03-01 22:00", "2027-03-06 22:00"].map(t => Window { start: at(t), length: 2h })
+  utc = Zone.new_utc()
+  made = plan.make(seen, allowed, terms, utc)
+  report = of(made, seen, terms, utc)
+  expect report.contains("Start the earlier copy no sooner than Thu 2027-03-04 20:00 UTC.\n")
+  expect report.contains("Between hr and pay: 1 move on 1 day, so they move together\n")
+  expect report.contains(
+    "Unknown for hr, pay: it was watched throughout in 0 weeks, of the 1 needed"
+  )
+  expect report.contains(
+    "  Unknown for odd\u{fffd}name: events were lost in the hour from Sat 2027-02-06 21:00 UTC, "
+      + "as odd\u{fffd}name/private couldn't be watched.\n"
+  )
+
+  expect of(Plan { ..made, is_best: false }, seen, terms, utc).contains("The search was cut short")
+}

@@ -197,3 +197,34 @@ test "a window that has begun is skipped, though it hasn't ended" with scenarios
     expect result.exit_code == 0 and not result.stdout.contains("08:59")
   })
 }
+
+test "windows are read, and days of trade are counted, by the local clock" with scenarios {
+  var log = two_weeks()
+  for when in ["05 14:00", "05 15:00", "06 15:00"] { log.move("2027-02-{when}", "hr/a", "tax/a") }
+  with_log(log, () => {
+    report = run_plan().stdout
+    expect report.contains("Mon 2027-03-08 11:00 JST, for 1h")
+    expect report.contains("3 moves on 3 days, so they move together")
+  }, "JST-9")
+}
+
+test "the watcher's last minute is logged, whichever signal stops it" with scenarios {
+  with_office(() => {
+    watcher = start_command("watch share --log log")
+    wait(1s)
+    write_file("share/hr/rota", "12345")
+    watcher.signal(each(:int, :term, :hup))
+    expect watcher.wait_for_exit(1m) == 0
+    expect run_command("hours --log log --files").stdout.contains("5 B  hr/rota\n")
+  })
+}
+
+test "a share on another machine is refused, with a code that says so" with scenarios {
+  with_office(() => {
+    write_file("/proc/self/mounts", "pc:/x / nfs rw 0 0\n")
+    expect run_command("watch share --log log") == CommandResult {
+      exit_code: 1,
+      stderr: "moving-hour: the share is mounted from another machine, so watch it there\n",
+    }
+  })
+}

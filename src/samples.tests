@@ -41,6 +41,10 @@ pub fn Sample.overflow(edit self, when: Str) {
   @entries[hour_at(when)].push(:lost(Loss { cause: :overflow }))
 }
 
+pub fn Sample.hide(edit self, when: Str, path: Str) {
+  @entries[hour_at(when)].push(:watched(Batch { from: at(when), to: at(when), unseen: [path] }))
+}
+
 // The watcher misses the last minute of that hour.
 pub fn Sample.leave_gap(edit self, when: Str) {
   start = hours.start(hour_at(when))
