@@ -433,6 +433,23 @@ test "each team has one unseen path until its locked folders go, and an excluded
   expect unseen_teams.map(names => names.join(" ")) == ["finance hr", "hr"]
 }
 
+test "a folder that's too deep to watch stays unseen, though it can be read" {
+  deep = "hr" + "/{"d".repeat(200)}".repeat(16)
+  arrives_later = each(false, true)
+  if not arrives_later { io.make_folders(in_share("share", deep)) }
+  watch_while(() => {
+    io.make_folders(in_share("share", deep))
+    pause(2m)
+  })
+
+  expect batches().map(batch => batch.unseen.join(" ")) == [deep, deep, deep]
+}
+
+test "an event that's still on its way when the watcher is stopped is logged" {
+  watch_while(() => Watch.after(100ms, :written, "share/hr/old"))
+  expect work_seen() == Work { files: 1, bytes: 9 }
+}
+
 test "a link counts as itself, and not as what it leads to" {
   watch_while(() => file_details.make_symlink("old", "share/hr/link"))
   expect work_seen() == Work { files: 1, bytes: 3 }
