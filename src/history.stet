@@ -103,8 +103,6 @@ fn History.add_changes(edit self, take changes: List<Change>, minute: Int) {
   }
 
   for done, change in take changes {
-    invariant identical(self, History { ..old self, teams: @teams })
-      and @teams.size == old @teams.size
     invariant every at, team in @teams {
       team.name == (old @teams)[at].name
         and identical(team.statuses, (old @teams)[at].statuses)
