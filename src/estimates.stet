@@ -85,7 +85,7 @@ fn rehearse(team: Team, rehearsal: Rehearsal, copier: Copier) -> Week {
   var left = team.work_in(rehearsal.last_copy, rehearsal.open_by)
 
   // If the window opens partway through an hour, what that hour removed may still have been there.
-  if rehearsal.past > 0 {
+  if not team.changes_in(rehearsal.opens, rehearsal.open_by).is_empty() {
     left = copier.slower_of(left, team.work_in(rehearsal.last_copy, rehearsal.opens))
     left =
       copier.slower_of(left, team.work_in(rehearsal.last_copy, rehearsal.opens, rehearsal.past))
