@@ -8,6 +8,8 @@
 - **When was the copy before the final one?** The spec doesn't say. We take it that a background
   copy starts a fixed time before each window (`--lead`), and has ended when the window opens.
 - **How often is "regularly"?** We take it as on three different days (`--trade-days`).
+- **Is a folder that takes over an old one's name the same team?** We take it that it is, as after a
+  restore from backup, so the old folder's hours still count. If it isn't, use `--since`.
 
 ## Rules that must always hold
 1. A file that's saved fifty times between copies counts once, at the size it was last seen with.
@@ -22,14 +24,15 @@
   folder, is copied again. A file that's opened for writing and closed counts as changed, and a new
   mode or owner doesn't.
 - Files at the top of the share belong to no team, and a link there isn't a team.
-- The teams are the folders that the watcher saw last. The hours before a folder was made or
-  renamed are unknown for it.
+- The teams are the folders that the watcher saw last. The hours in which no folder had a team's
+  name are unknown for it.
 - An overflow, a failed watch, a mount or unmount inside the share, and a damaged line in the log are
   lost events for every team. A loss in an hour's first minutes also spoils the hour before.
 - A file or folder that can't be read, is mounted from another machine, or is a folder over 3,072
   bytes deep is lost events for its own team. A share that's on another machine is refused.
-- A watcher that's more than 30 s late, or whose clock is set back past the start of its minute,
-  leaves a gap as if it had been stopped. It exits if it can't write its log.
+- A watcher that's more than 30 s late leaves a gap, as if it had been stopped. If its clock is set
+  back, the hours that come round again hold the changes of both times. It exits if it can't write
+  its log.
 - The watcher exits if the share's path comes to lead to another folder, as when a link is repointed
   or a disk is mounted over it. The minute in which that happened is a gap.
 - A week with a gap doesn't count toward `--weeks`, but what was seen in it can be the worst week.

@@ -21,7 +21,11 @@ pub fn minutes_past(moment: Moment) -> Minutes {
   moment.micros().floor_mod(3_600_000_000).ceil_div(60_000_000)
 }
 
-pub fn start(hour: Hour) -> Moment { Moment.from_seconds(hour * 3600) }
+pub fn start(hour: Hour) -> Moment {
+  claim result.micros() == hour * 1h.micros()
+
+  Moment.from_seconds(hour * 3600)
+}
 
 expect containing(start(5)) == 5 and containing(start(5) - 1us) == 4
 expect first_from(start(5)) == 5 and first_from(start(5) + 1us) == 6
