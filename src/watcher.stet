@@ -72,7 +72,7 @@ fn read_ground(share: Path, anchored: Anchors) -> Ground {
   Ground {
     mounts: found,
     top: anchored.number_of(share),
-    disks: found.local_folders().map(path => anchored.number_of(in_share(share, path))),
+    disks: found.local_folders().map(path => anchored.number_of(try share.inside(path))),
   }
 }
 

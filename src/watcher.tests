@@ -242,6 +242,15 @@ test "a disk that's unmounted and put back is a loss, though the table of mounts
   expect entries().has(:lost(Loss { cause: :remounted })) == is_put_back
 }
 
+test "a mount at a place that isn't a plain path is still a loss" {
+  watch_while(() => {
+    mount_local("/here/share//")
+    pause(1m)
+  })
+
+  expect entries().has(:lost(Loss { cause: :remounted }))
+}
+
 test "the watcher stops if the share's path comes to lead somewhere else" {
   io.rename("share", "first")
   io.make_folders("second/hr")
