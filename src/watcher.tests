@@ -172,6 +172,23 @@ test "a file whose folder has given way to a file is gone" {
   expect work_seen() == Work { files: 1, bytes: 4 } and batches()[0].unseen.is_empty()
 }
 
+test "a file whose folder has given way to a link is gone, wherever the link leads" {
+  Fs.files["share/finance/a"] = [0; 99]
+  target: Path = if each(true, false) { "../finance" } else { "../../elsewhere" }
+  file_details.make_symlink("old", "share/hr/x")
+  watch_while(() => {
+    io.remove("share/hr/x")
+    io.make_folders("share/hr/x")
+    pause(1s)
+    save("hr/x/a", 3)
+    pause(1s)
+    io.remove_tree("share/hr/x")
+    file_details.make_symlink(target, "share/hr/x")
+  })
+
+  expect work_seen().files == 1 and batches()[0].unseen.is_empty()
+}
+
 test "a folder that's locked after it was watched still reports its changes" {
   io.make_folders("share/hr/private")
   watch_while(() => {
