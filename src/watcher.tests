@@ -494,7 +494,7 @@ test "a copy is only a move if it kept the original's date" {
   expect batches().flat_map(batch => batch.moves).size == if keeps_date { 1 } else { 0 }
 }
 
-// Any of these can be a file or a folder.
+// Any of these can be a file, a folder or a link.
 table Place | path: Str {
   a         | "hr/a"
   ab        | "hr/ab"
@@ -509,6 +509,7 @@ type Step =
   | make_folder(Place)
   | remove(Place)
   | rename(Place, Place)
+  | link(Place, to: Place)
   | rest(Bool)
 
 type Steps = List<Step> where it.size <= 14
@@ -524,6 +525,10 @@ fn take_step(step: Step) {
     :make_folder(place) => io.make_folders(place.full_path())
     :remove(place) => io.remove_tree(place.full_path())
     :rename(from, to) => io.rename(from.full_path(), to.full_path())
+    :link(place, to) => {
+      target = "../".repeat(place.path.count("/")) + to.path
+      file_details.make_symlink_below(io.Folder.open_to_edit("share"), place.path, target)
+    }
     :rest(is_long) => pause(if is_long { 1m } else { 1s })
   }
 }
@@ -536,9 +541,9 @@ test "whatever people do, the log leaves just the new files on the disk to copy"
   )
 
   var on_disk = List<(Text, Int)>()
-  for path, contents in Fs.files {
-    if path.strip_prefix("share/") is some(name) and not name.ends_with("/old") {
-      on_disk.push((name, contents.size))
+  for entry in io.walk("share", _ => true) {
+    if entry.stat.kind != :folder and not entry.name.ends_with("/old") {
+      on_disk.push((entry.name, entry.stat.size))
     }
   }
 
