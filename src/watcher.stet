@@ -142,23 +142,20 @@ fn Watcher.add_unreadable(edit self, name: [u8]) {
   }
 }
 
-fn in_share(share: Path, path: Str) -> Path {
-  if path == "" {
-    share
-  } else {
-    share.inside(path) else panic("the kernel gives plain paths")
-  }
+// If a link has taken the place of a folder on the way, whatever it leads to is another file.
+fn stat(share: Path, path: Str) -> system.Stat? {
+  io.Folder.open_to_read(share).stat(path) catch io.Error { reason: :link, .. } { none }
 }
 
 // A file that can't be looked at is logged as unseen when its batch is measured.
 fn modified(share: Path, path: Str) -> Moment? {
-  file = try (io.stat_no_follow(in_share(share, path)) catch _ { none })
+  file = try (stat(share, path) catch _ { none })
   file.modified.moment()
 }
 
 fn is_still_unreadable(share: Path, folder: Str) -> Bool {
-  _ = io.list_names(in_share(share, folder)) catch e {
-    return e.reason is not :missing | :not_folder
+  _ = io.Folder.open_to_read(share).list_names(folder) catch e {
+    return e.reason is not :missing | :not_folder | :link
   }
 
   is_too_deep(folder)
@@ -214,13 +211,9 @@ fn Watcher.list_teams(self) -> List<Text> {
 fn Watcher.measure(self, edit batch: Batch) {
   var removals = @pending.removed_folders.map(path => Change { path }), saves = List<Change>()
   for path, touch in @pending.files {
-    found = io.stat_no_follow(in_share(@share, path)) catch e {
-      if e.reason is not :not_folder {
-        batch.unseen.push(path)
-        continue
-      }
-
-      none
+    found = stat(@share, path) catch _ {
+      batch.unseen.push(path)
+      continue
     }
 
     if found is some(file) and file.kind != :folder {

@@ -32,10 +32,9 @@ fn watch_while<E>(work: concurrent fn() fails E, excluded: [Text] = []) {
   )
 }
 
-fn save(path: Str, size: Size) {
-  share: Path = "share"
-  io.save(share.inside(path) else panic("a plain path"), List.filled(size, u8(0)))
-}
+fn in_share(share: Path, path: Str) -> Path { share.inside(path) else panic("a plain path") }
+
+fn save(path: Str, size: Size) { io.save(in_share("share", path), List.filled(size, u8(0))) }
 
 fn entries() -> List<journal.Entry> {
   journal.logged_hours("log").flat_map(hour => journal.read("log", hour))
