@@ -38,6 +38,12 @@ type Watcher {
 
 // Watches until the task is canceled. `excluded` names folders at the top of the share.
 pub fn run(share: Path, log: Path, excluded: [Text] = []) {
+  var watcher = start(share, log, excluded)
+  watcher.record()
+}
+
+// From here on, the kernel queues the events.
+fn start(share: Path, log: Path, excluded: [Text]) -> Watcher {
   anchored = anchors.open(share)
   ground = read_ground(share, anchored)
   patterns = excluded.map(name => "/{name}")
@@ -50,19 +56,22 @@ pub fn run(share: Path, log: Path, excluded: [Text] = []) {
 
   count = watcher.list_teams().size.with_noun("team's folder", "teams' folders")
   Log.line("watching {system.unquoted_line(count)}")
+  watcher
+}
 
+fn Watcher.record(edit self) {
   while not tasks.is_canceled() {
-    watcher.read_events(recorder.due(watcher.from) - Clock.now())
+    @read_events(recorder.due(@from) - Clock.now())
     now = Clock.now()
-    is_due = not (watcher.from <= now < recorder.due(watcher.from))
-    if is_due or watcher.pending.is_full() { tasks.uncanceled(forever, () => watcher.end_batch()) }
+    is_due = not (@from <= now < recorder.due(@from))
+    if is_due or @pending.is_full() { tasks.uncanceled(forever, () => @end_batch()) }
   }
 
   tasks.uncanceled(forever, () => {
     // The last batch vouches for the time up to now, so it needs the events that are still queued.
     stop = Clock.monotonic() + 200ms
-    while Clock.monotonic() < stop { watcher.read_events(stop - Clock.monotonic()) }
-    watcher.end_batch()
+    while Clock.monotonic() < stop { @read_events(stop - Clock.monotonic()) }
+    @end_batch()
   })
 }
 
