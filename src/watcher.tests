@@ -32,6 +32,13 @@ fn watch_while<E>(work: concurrent fn() fails E, excluded: [Text] = []) {
   )
 }
 
+// The same, but the watcher reads no event until they've finished, as on a busy machine.
+fn watch_lagging<E>(work: fn() fails E, excluded: [Text] = []) {
+  var watcher = start("share", "log", excluded)
+  work() catch _ { panic("the work failed") }
+  tasks.cancel_when(() => watcher.record(), () => pause(1s))
+}
+
 fn in_share(share: Path, path: Str) -> Path { share.inside(path) else panic("a plain path") }
 
 fn save(path: Str, size: Size) { io.save(in_share("share", path), List.filled(size, u8(0))) }
@@ -47,6 +54,8 @@ fn batches() -> List<Batch> {
 fn work_seen() -> Work {
   leftover.work_after(batches().flat_map(batch => batch.changes))
 }
+
+fn moves_seen() -> List<moves.Move> { batches().flat_map(batch => batch.moves) }
 
 test "fifty saves, each by way of a temporary file, leave one file at its last size" {
   watch_while(
@@ -289,8 +298,7 @@ test "a file that moves to another team is logged, and counts only where it ends
     io.rename("share/hr/claim", "share/finance/claim")
   })
 
-  expect batches().flat_map(batch => batch.moves)
-    == [moves.Move { from: "hr/claim", to: "finance/claim", kind: :file }]
+  expect moves_seen() == [moves.Move { from: "hr/claim", to: "finance/claim", kind: :file }]
   expect work_seen() == Work { files: 1, bytes: 5 }
 }
 
@@ -490,7 +498,44 @@ test "a copy is only a move if it kept the original's date" {
     pause(2s)
   })
 
-  expect batches().flat_map(batch => batch.moves).size == if keeps_date { 1 } else { 0 }
+  expect moves_seen().size == if keeps_date { 1 } else { 0 }
+}
+
+fn copy_with_date(from: Path, to: Path) {
+  io.create_new(to, none).add(io.read(from))
+  date = (io.stat(from) else panic("it was just read")).modified
+  file_details.set_times(to, date, date)
+}
+
+test "a file that's moved into a folder made just before is a move" {
+  watch_lagging(() => {
+    save("hr/export", 5)
+    io.make_folders("share/finance/today")
+    io.rename("share/hr/export", "share/finance/today/export")
+  })
+
+  expect moves_seen() == [moves.Move { from: "hr/export", to: "finance/today/export", kind: :file }]
+}
+
+test "a copy that's made under a temporary name, as rsync does, is a move" {
+  watch_while(() => {
+    copy_with_date("share/hr/old", "share/finance/.old.x7")
+    io.rename("share/finance/.old.x7", "share/finance/old")
+    io.remove("share/hr/old")
+  })
+
+  expect moves_seen() == [moves.Move { from: "hr/old", to: "finance/old", kind: :copied }]
+}
+
+test "a copy whose original goes to the recycle bin is a move" {
+  Fs.files["share/hr/form"] = [1]
+  io.make_folders("share/.recycle")
+  watch_while(excluded: [".recycle"], () => {
+    copy_with_date("share/hr/form", "share/finance/form")
+    io.rename("share/hr/form", "share/.recycle/form")
+  })
+
+  expect moves_seen() == [moves.Move { from: "hr/form", to: "finance/form", kind: :copied }]
 }
 
 // Any of these can be a file, a folder or a link.
