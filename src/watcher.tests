@@ -39,6 +39,10 @@ fn watch_lagging<E>(work: fn() fails E, excluded: [Text] = []) {
   tasks.cancel_when(() => watcher.record(), () => pause(1s))
 }
 
+fn watch_either_way<E>(work: concurrent fn() fails E, excluded: [Text] = []) {
+  if each(true, false) { watch_while(work, excluded) } else { watch_lagging(work, excluded) }
+}
+
 fn in_share(share: Path, path: Str) -> Path { share.inside(path) else panic("a plain path") }
 
 fn save(path: Str, size: Size) { io.save(in_share("share", path), List.filled(size, u8(0))) }
@@ -501,10 +505,17 @@ test "a copy is only a move if it kept the original's date" {
   expect moves_seen().size == if keeps_date { 1 } else { 0 }
 }
 
+// As `cp -a` does.
 fn copy_with_date(from: Path, to: Path) {
-  io.create_new(to, none).add(io.read(from))
-  date = (io.stat(from) else panic("it was just read")).modified
-  file_details.set_times(to, date, date)
+  original = io.stat(from) else panic("there's something to copy")
+  if original.kind == :folder {
+    io.make_folders(to)
+    for name in io.list_names(from) { copy_with_date(in_share(from, name), in_share(to, name)) }
+  } else {
+    io.create_new(to, none).add(io.read(from))
+  }
+
+  file_details.set_times(to, original.modified, original.modified)
 }
 
 test "a file that's moved into a folder made just before is a move" {
@@ -536,6 +547,39 @@ test "a copy whose original goes to the recycle bin is a move" {
   })
 
   expect moves_seen() == [moves.Move { from: "hr/form", to: "finance/form", kind: :copied }]
+}
+
+fn hand_over_by_copy(from: Path, folder: Path) {
+  if each(false, true) {
+    copy_with_date(from, "{folder}/case")
+  } else {
+    copy_with_date(from, "{folder}/.partial")
+    io.rename("{folder}/.partial", "{folder}/case")
+  }
+
+  match each(0..3) {
+    0 => io.remove_tree(from)
+    1 => io.rename(from, "share/.recycle/case")
+    else => io.rename(from, "elsewhere")
+  }
+}
+
+test "however a file or a folder is handed over, it's one move, if it changes teams" {
+  Fs.files[each("share/hr/out/case", "share/hr/out/case/notes")] = [1]
+  io.make_folders("share/.recycle")
+  team = each("finance", "hr")
+  folder = in_share("share", each("{team}", "{team}/new"))
+  watch_either_way(excluded: [".recycle"], () => {
+    io.make_folders(folder)
+    if each(true, false) {
+      io.rename("share/hr/out/case", "{folder}/case")
+    } else {
+      hand_over_by_copy("share/hr/out/case", folder)
+    }
+  })
+
+  expect moves_seen().map(move => "{teams.of(move.from)} to {teams.of(move.to)}")
+    == if team == "hr" { [] } else { ["hr to finance"] }
 }
 
 // Any of these can be a file, a folder or a link.
