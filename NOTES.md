@@ -42,8 +42,9 @@
 - Weeks are compared at the same time on the local clock. A window at a time that the clocks skip is
   refused, and one at a time that they repeat means the first.
 - A window that has already begun is skipped, with a warning. Windows that overlap are refused.
-- A move is a rename between teams. It's also a new file that keeps an older date, if one of its name
-  is removed from another team within a minute. A renamed folder is one move.
+- A move is a rename between teams. It's also a new file that keeps an older date, if within a minute
+  one of its name is removed from another team, or goes to an excluded folder or out of the share.
+  The new file may have had a temporary name at first. A renamed folder is one move.
 - Trade is in either direction, and links groups: if A trades with B and B with C, all move together.
 - The teams in a window are copied one after another, and each is given its own worst week.
 - A speed is in bytes, with 1,000 to the kB. One in bits, such as `100Mb/s`, is refused.

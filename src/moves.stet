@@ -3,6 +3,7 @@
 // The kernel pairs the halves of a rename. But a move between two disks, or two of a desktop's
 // network drives, is a copy and then a removal. That's recognized by the file's name, and by the
 // copy's keeping the original's date, which a lock file or a fresh export of that name wouldn't.
+// An original that goes to a recycle bin leaves half of a rename, which does for the removal.
 import system
 import unix
 import ./teams
@@ -14,18 +15,34 @@ pub data Move { from: Text, to: Text, kind: Kind }
 // How long the first half of a move waits for the second.
 const patience = 1m
 
-data Sighting { path: Text, first: Moment, last: Moment }
+// Some disks keep dates to two seconds, and events are read a little late.
+const slack = 10s
+
+// A file or a folder that's new to the share, as far as the events tell. One that `was_listed` was
+// already in a new folder when that came to be watched.
+data Arrival { path: Text, first: Moment, last: Moment, was_listed: Bool }
+
+// The first half of a rename, and the move that it stands for if the second half never comes.
+data Departure { path: Text, at: Moment, if_unpaired: Move? }
 
 pub type Spotter {
-  departures: Map<Int, Sighting> = Map(),  // by the number that the kernel gives each rename
-  new_files: Map<Text, Sighting> = Map(),  // by the last name in their paths
+  departures: Map<Int, Departure> = Map(),       // by the number that the kernel gives each rename
+  arrivals: Map<(Text, Bool), Arrival> = Map(),  // by `key`
   swept: Moment = Moment.epoch(),
 }
 
 pub fn Spotter.new() -> Spotter { Spotter {} }
 
-fn is_between_teams(from: Str, to: Str) -> Bool {
-  teams.is_inside(from) and teams.is_inside(to) and teams.of(from) != teams.of(to)
+// What a copy has in common with its original.
+fn key(path: Str, is_folder: Bool) -> (Text, Bool) { (path.cut_last('/').1 else path, is_folder) }
+
+fn between_teams(from: Str, to: Str, kind: Kind) -> Move? {
+  is_between = teams.is_inside(from) and teams.is_inside(to) and teams.of(from) != teams.of(to)
+  if is_between { Move { from, to, kind } } else { none }
+}
+
+fn renamed(from: Str, to: Str, is_folder: Bool) -> Move? {
+  between_teams(from, to, if is_folder { :folder } else { :file })
 }
 
 // Returns the move that this change completes, if any. `modified` looks up a file's date.
@@ -36,48 +53,78 @@ pub fn Spotter.note(
   modified: fn(Str) -> Moment?,
 ) -> Move? {
   path = system.decode_file_name(change.name)
+  is_folder = change.is_folder
   match change.kind {
-    :moved_away => @departures[change.move_id] = Sighting { path, first: now, last: now }
-    :moved_here => {
-      from = (try @departures.swap_remove(change.move_id)).path
-      kind: Kind = if change.is_folder { :folder } else { :file }
-      if is_between_teams(from, path) { return Move { from, to: path, kind } }
+    :moved_here if @departures.swap_remove(change.move_id) is some(departure) => {
+      @follow(departure.path, path, is_folder, now)
+      return renamed(departure.path, path, is_folder)
     }
-    else => if not change.is_folder { return @note_copy(change.kind, path, now, modified) }
+    :created | :moved_here => {
+      arrival = Arrival { path, first: now, last: now, was_listed: change.was_listed }
+      @arrivals[key(path, is_folder)] = arrival
+    }
+    :moved_away => {
+      if_unpaired = @lost_half(path, is_folder, now) else @copy_of(path, is_folder, now, modified)
+      @departures[change.move_id] = Departure { path, at: now, if_unpaired }
+    }
+
+    // A folder's files are removed one by one, and each of those is a move.
+    :removed => if not is_folder and @copy_of(path, false, now, modified) is some(move) {
+      _ = @arrivals.swap_remove(key(path, false))
+      return move
+    }
+
+    // A large file may take many minutes to copy.
+    else => if edit @arrivals.get(key(path, is_folder)) is some(seen) and seen.path == path {
+      seen.last = now
+    }
   }
 
   none
 }
 
-fn Spotter.note_copy(
-  edit self,
-  kind: unix.ChangeKind,
-  path: Str,
+// A copy is often made under a temporary name, and is no less new when it's renamed.
+fn Spotter.follow(edit self, from: Str, to: Str, is_folder: Bool, now: Moment) {
+  if @arrivals.get(key(from, is_folder))?.path != from { return }
+  seen = @arrivals.swap_remove(key(from, is_folder)) else panic("it was just found")
+  @arrivals[key(to, is_folder)] = Arrival { ..seen, path: to, last: now }
+}
+
+// A rename into a folder that isn't watched yet has no second half. The file is listed instead.
+fn Spotter.lost_half(self, from: Str, is_folder: Bool, now: Moment) -> Move? {
+  seen = try @arrivals.get(key(from, is_folder))
+  if not seen.was_listed or now - seen.first > slack { return none }
+  renamed(from, seen.path, is_folder)
+}
+
+fn Spotter.copy_of(
+  self,
+  original: Str,
+  is_folder: Bool,
   now: Moment,
   modified: fn(Str) -> Moment?,
 ) -> Move? {
-  name = try path.cut_last('/').1
-  if kind is :created {
-    @new_files[name] = Sighting { path, first: now, last: now }
-    return none
+  seen = try @arrivals.get(key(original, is_folder))
+  move = try between_teams(original, seen.path, :copied)
+  if now - seen.last > patience or (try modified(seen.path)) > seen.first - slack { return none }
+  move
+}
+
+// Returns the moves that renames with no second half stand for, each once. The halves come
+// together, so call this when the events so far have been noted.
+pub fn Spotter.take_unpaired(edit self) -> List<Move> {
+  var found = List<Move>()
+  for _, edit departure in @departures {
+    if departure.if_unpaired.take() is some(move) { found.push(move) }
   }
 
-  // A large file may take many minutes to copy.
-  edit seen = try @new_files.get(name)
-  if seen.path == path { seen.last = now }
-
-  is_handover =
-    kind is :removed and now - seen.last <= patience and is_between_teams(path, seen.path)
-
-  // Some disks keep dates to two seconds, and events are read a little late.
-  if not is_handover or (try modified(seen.path)) > seen.first - 10s { return none }
-  Move { from: path, to: (try @new_files.swap_remove(name)).path, kind: :copied }
+  found
 }
 
 // Most new files aren't copies, and a file that's moved out of the share never arrives.
 pub fn Spotter.forget_old(edit self, now: Moment) {
   if (now - @swept).abs() < patience { return }
   @swept = now
-  @departures.retain((_, seen) => now - seen.last <= patience)
-  @new_files.retain((_, seen) => now - seen.last <= patience)
+  @departures.retain((_, departure) => now - departure.at <= patience)
+  @arrivals.retain((_, seen) => now - seen.last <= patience)
 }

@@ -13,7 +13,7 @@ fn moves_in(events: [unix.Change], date: Moment = noon - 24h, gap: Duration = 1s
     spotter.forget_old(now)
   }
 
-  found
+  found + spotter.take_unpaired()
 }
 
 test "the halves of a rename are paired by their number" {
@@ -36,7 +36,7 @@ test "half a move is forgotten" {
   _ = spotter.note(event(:moved_away, "hr/a", 1), noon, _ => none)
   _ = spotter.note(event(:created, "hr/b"), noon, _ => none)
   spotter.forget_old(noon + 2m)
-  expect spotter.departures.is_empty() and spotter.new_files.is_empty()
+  expect spotter.departures.is_empty() and spotter.arrivals.is_empty()
 }
 
 test "a copy whose original is then removed is a move, however long it takes" {
@@ -57,6 +57,16 @@ test "a slow copy isn't taken to have kept a date just because it began long ago
   writes = List.filled(10, event(:written, "tax/a"))
   events = [event(:created, "tax/a")] + writes + [event(:removed, "hr/a")]
   expect moves_in(events, date: noon, gap: 50s).is_empty()
+}
+
+test "half a rename is a move to a file of its name, if that was listed a moment before" {
+  listed = unix.Change { ..event(:created, "tax/new/a"), was_listed: true }
+  away = event(:moved_away, "hr/a", 1)
+  expect moves_in([listed, away], date: noon)
+    == [Move { from: "hr/a", to: "tax/new/a", kind: :file }]
+  expect moves_in([listed, away], date: noon, gap: 11s).is_empty()
+  expect moves_in([event(:created, "tax/new/a"), away], date: noon).is_empty()
+  expect moves_in([listed, away, event(:moved_here, "hr/done/a", 1)]).is_empty()
 }
 
 test "two folders that share a name aren't a copy" {

@@ -199,7 +199,8 @@ fn Watcher.end_batch(edit self) {
   hour = hours.containing(@from)
   listing = (hour, @list_teams())
   unseen = @unreadable.keys() + @ground.mounts.remote_folders()
-  var batch = Batch { from: @from, to: cut.to, moves: @pending.moves, unseen }
+  moved = @pending.moves + @spotter.take_unpaired()
+  var batch = Batch { from: @from, to: cut.to, moves: moved, unseen }
   @measure(edit batch)
   batch.unseen = teams.one_each(batch.unseen)
   if @logged_teams != listing { batch.teams = listing.1 }

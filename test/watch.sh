@@ -93,14 +93,22 @@ rm -r share/tax/000*
 mkdir share/hr/case
 echo notes > share/hr/case/notes
 touch -d yesterday share/hr/leave
+touch -d yesterday share/hr/synced
+echo 1 > share/hr/export
 start moves
 mv share/hr/rota share/hr/case share/tax
 cp -p share/hr/leave share/tax && rm share/hr/leave  # as mv does between two disks
+cp -p share/hr/synced share/tax/.part && mv share/tax/.part share/tax/synced && rm share/hr/synced
+kill -STOP "$watcher"
+mkdir share/tax/today && mv share/hr/export share/tax/today
+kill -CONT "$watcher"
 stop
 cat moves/*.jsonl > out
 expect_in out '{"from":"hr/rota","to":"tax/rota","kind":"file"}'
 expect_in out '{"from":"hr/case","to":"tax/case","kind":"folder"}'
 expect_in out '{"from":"hr/leave","to":"tax/leave","kind":"copied"}'
+expect_in out '{"from":"hr/synced","to":"tax/synced","kind":"copied"}'
+expect_in out '{"from":"hr/export","to":"tax/today/export","kind":"file"}'
 expect_in out '{"path":"tax/case/notes","size":6}'
 
 # A recycle bin isn't a team, though a team may have a folder of that name.
