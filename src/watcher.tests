@@ -549,6 +549,17 @@ test "a copy whose original goes to the recycle bin is a move" {
   expect moves_seen() == [moves.Move { from: "hr/form", to: "finance/form", kind: :copied }]
 }
 
+test "a file in a renamed folder isn't a copy of one that another team removes" {
+  for path in ["share/hr/d/Thumbs.db", "share/finance/Thumbs.db"] { Fs.files[path] = [1] }
+  watch_while(() => {
+    io.rename("share/hr/d", "share/hr/e")
+    pause(5s)
+    io.remove("share/finance/Thumbs.db")
+  })
+
+  expect moves_seen().is_empty()
+}
+
 fn hand_over_by_copy(from: Path, folder: Path) {
   if each(false, true) {
     copy_with_date(from, "{folder}/case")
