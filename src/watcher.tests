@@ -560,8 +560,12 @@ test "a file in a renamed folder isn't a copy of one that another team removes" 
   expect moves_seen().is_empty()
 }
 
+fn trade_seen() -> List<Text> {
+  moves_seen().map(move => "{teams.of(move.from)} to {teams.of(move.to)}")
+}
+
 fn hand_over_by_copy(from: Path, folder: Path) {
-  if each(false, true) {
+  if each(true, false) {
     copy_with_date(from, "{folder}/case")
   } else {
     copy_with_date(from, "{folder}/.partial")
@@ -589,8 +593,25 @@ test "however a file or a folder is handed over, it's one move, if it changes te
     }
   })
 
-  expect moves_seen().map(move => "{teams.of(move.from)} to {teams.of(move.to)}")
-    == if team == "hr" { [] } else { ["hr to finance"] }
+  expect trade_seen() == if team == "hr" { [] } else { ["hr to finance"] }
+}
+
+test "however a file or a folder is renamed, a team that removes one of its name has no part" {
+  name = each("case", "case/notes")
+  for team in ["hr/out", "tax"] { Fs.files["share/{team}/{name}"] = [1] }
+  team = each("finance", "hr")
+  folder = in_share("share", each("{team}", "{team}/new"))
+  watch_either_way(() => {
+    io.make_folders(folder)
+    io.rename("share/hr/out/case", "{folder}/case")
+    if each(true, false) {
+      io.remove_tree("share/tax/case")
+    } else {
+      io.rename("share/tax/case", "bin")
+    }
+  })
+
+  expect trade_seen() == if team == "hr" { [] } else { ["hr to finance"] }
 }
 
 // Any of these can be a file, a folder or a link.
