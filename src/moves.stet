@@ -26,8 +26,9 @@ data Arrival { path: Text, first: Moment, last: Moment, was_listed: Bool }
 data Departure { path: Text, at: Moment, if_unpaired: Move? }
 
 pub type Spotter {
-  departures: Map<Int, Departure> = Map(),       // by the number that the kernel gives each rename
+  departures: Map<Int, Departure> = Map(),  // by the number that the kernel gives each rename
   arrivals: Map<(Text, Bool), Arrival> = Map(),  // by `key`
+  listing: (Text, Text)? = none,  // the old and new paths of an old folder that was just renamed
   swept: Moment = Moment.epoch(),
 }
 
@@ -54,17 +55,29 @@ pub fn Spotter.note(
 ) -> Move? {
   path = system.decode_file_name(change.name)
   is_folder = change.is_folder
+  if not change.was_listed { @listing = none }
   match change.kind {
     :moved_here if @departures.swap_remove(change.move_id) is some(departure) => {
-      @follow(departure.path, path, is_folder, now)
+      is_new = @follow(departure.path, path, is_folder, now)
+      if is_folder and not is_new { @listing = (departure.path, path) }
       return renamed(departure.path, path, is_folder)
+    }
+
+    // All that's in a renamed folder is reported as created, straight after the rename.
+    :created if @listing is some((from, to)) and path.strip_prefix(to) is some(rest) => {
+      _ = @follow("{from}{rest}", path, is_folder, now)
     }
     :created | :moved_here => {
       arrival = Arrival { path, first: now, last: now, was_listed: change.was_listed }
       @arrivals[key(path, is_folder)] = arrival
     }
     :moved_away => {
-      if_unpaired = @lost_half(path, is_folder, now) else @copy_of(path, is_folder, now, modified)
+      if_unpaired = if @take_listed(path, is_folder, now) is some(to) {
+        renamed(path, to, is_folder)
+      } else {
+        @copy_of(path, is_folder, now, modified)
+      }
+
       @departures[change.move_id] = Departure { path, at: now, if_unpaired }
     }
 
@@ -83,18 +96,27 @@ pub fn Spotter.note(
   none
 }
 
-// A copy is often made under a temporary name, and is no less new when it's renamed.
-fn Spotter.follow(edit self, from: Str, to: Str, is_folder: Bool, now: Moment) {
-  if @arrivals.get(key(from, is_folder))?.path != from { return }
+// A copy is often made under a temporary name, and is no less new when it's renamed. Returns
+// whether what was renamed is new.
+fn Spotter.follow(edit self, from: Str, to: Str, is_folder: Bool, now: Moment) -> Bool {
+  if @arrivals.get(key(from, is_folder))?.path != from { return false }
   seen = @arrivals.swap_remove(key(from, is_folder)) else panic("it was just found")
   @arrivals[key(to, is_folder)] = Arrival { ..seen, path: to, last: now }
+  true
 }
 
-// A rename into a folder that isn't watched yet has no second half. The file is listed instead.
-fn Spotter.lost_half(self, from: Str, is_folder: Bool, now: Moment) -> Move? {
+// A rename into a folder that isn't watched yet has no second half, and what was renamed is listed
+// there instead. Returns its new path, and stops taking it for new, along with all that's in it.
+fn Spotter.take_listed(edit self, from: Str, is_folder: Bool, now: Moment) -> Text? {
   seen = try @arrivals.get(key(from, is_folder))
-  if not seen.was_listed or now - seen.first > slack { return none }
-  renamed(from, seen.path, is_folder)
+  if not seen.was_listed or seen.path == from or now - seen.first > slack { return none }
+  to = (try @arrivals.swap_remove(key(from, is_folder))).path
+  if is_folder {
+    below = "{to}/"
+    @arrivals.retain((_, other) => not other.path.starts_with(below))
+  }
+
+  to
 }
 
 fn Spotter.copy_of(

@@ -4,6 +4,8 @@ fn event(kind: unix.ChangeKind, path: Str, move_id: Int = 0) -> unix.Change {
   unix.Change { id: 1, kind, move_id, name: path.bytes }
 }
 
+fn listed(path: Str) -> unix.Change { unix.Change { ..event(:created, path), was_listed: true } }
+
 // Every file was last modified at `date`, and the events are `gap` apart.
 fn moves_in(events: [unix.Change], date: Moment = noon - 24h, gap: Duration = 1s) -> List<Move> {
   var spotter = Spotter.new(), found = List<Move>()
@@ -60,13 +62,33 @@ test "a slow copy isn't taken to have kept a date just because it began long ago
 }
 
 test "half a rename is a move to a file of its name, if that was listed a moment before" {
-  listed = unix.Change { ..event(:created, "tax/new/a"), was_listed: true }
-  away = event(:moved_away, "hr/a", 1)
-  expect moves_in([listed, away], date: noon)
+  (found, away) = (listed("tax/new/a"), event(:moved_away, "hr/a", 1))
+  expect moves_in([found, away], date: noon)
     == [Move { from: "hr/a", to: "tax/new/a", kind: :file }]
-  expect moves_in([listed, away], date: noon, gap: 11s).is_empty()
+  expect moves_in([found, away], date: noon, gap: 11s).is_empty()
   expect moves_in([event(:created, "tax/new/a"), away], date: noon).is_empty()
-  expect moves_in([listed, away, event(:moved_here, "hr/done/a", 1)]).is_empty()
+  expect moves_in([found, away, event(:moved_here, "hr/done/a", 1)]).is_empty()
+}
+
+test "a copy that was listed under its temporary name is followed through its rename" {
+  events = [
+    listed("tax/new/.partial"),
+    event(:moved_away, "tax/new/.partial", 1),
+    event(:moved_here, "tax/new/a", 1),
+    event(:removed, "hr/a"),
+  ]
+  expect moves_in(events) == [Move { from: "hr/a", to: "tax/new/a", kind: :copied }]
+}
+
+test "a copy is followed through the rename of an old folder that it's in" {
+  events = [
+    event(:created, "tax/d/a"),
+    unix.Change { ..event(:moved_away, "tax/d", 1), is_folder: true },
+    unix.Change { ..event(:moved_here, "tax/e", 1), is_folder: true },
+    listed("tax/e/a"),
+    event(:removed, "hr/a"),
+  ]
+  expect moves_in(events) == [Move { from: "hr/a", to: "tax/e/a", kind: :copied }]
 }
 
 test "two folders that share a name aren't a copy" {
