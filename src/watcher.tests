@@ -698,3 +698,28 @@ test "a rush of files ends a batch early, and leaves no gap" {
   expect rush.changes.size == 2000 and rush.to == rest.from and rush.to - rush.from < 5s
   expect work_seen() == Work { files: 1, bytes: 3 }
 }
+
+// The paths that the log has for the minute that `moment` is in.
+fn logged_in_minute(moment: Moment) -> Set<Text> {
+  in_minute = batches().filter(batch => batch.from.round_down(1m) == moment.round_down(1m))
+  Set.of(in_minute.flat_map(batch => batch.changes.map(change => change.path)))
+}
+
+// Queues an event for each path. The kernel hands those over a buffer at a time, unlike the fake.
+fn queue_events(paths: [Text]) {
+  for buffer in paths.chunks(500) {
+    events = buffer.map(path => unix.Change { id: 1, kind: :removed, name: path.bytes })
+    Watch.read.answer_next(:ok(events))
+  }
+}
+
+test "files changed just before the turn of a minute are all in it, though the watcher lagged" {
+  began = Clock.now()
+  watch_lagging(() => {
+    pause(55s)
+    queue_events(List.filled_by(1200, n => "hr/{n}"))
+    pause(10s)
+  })
+
+  expect logged_in_minute(began).size == 1200
+}
