@@ -1,5 +1,6 @@
 import clock { FakeClock, FakeRandom }
 import file_details
+import sim
 import system { Disks, FakeDisk, FakeLog }
 import unix { FakeWatch }
 import ./coverage
@@ -722,4 +723,39 @@ test "files changed just before the turn of a minute are all in it, though the w
   })
 
   expect logged_in_minute(began).size == 1200
+}
+
+type Second = Int where 0 <= it < 85
+
+type Bursts = List<(Second, u8)> where it.size <= 4
+
+test "however it lags, the watcher logs each change in the minute it was made" (bursts: Bursts) {
+  sim.set_max_delay(0ms)  // The scripted reads have to come as fast as the kernel's.
+  began = Clock.now()
+  var made = List<(Text, Moment)>()
+  for (second, size) in bursts.sorted() {
+    for _ in 0..Int(size) * 3 { made.push(("hr/{made.size}", began + 1s * second)) }
+  }
+
+  watch_lagging(() => {
+    pause((made.last()?.1 else began) - began + 1s)
+    queue_events(made.map(((path, _)) => path))
+  })
+
+  for minute in [began, began + 1m] {
+    logged = logged_in_minute(minute)
+    expect made.all(((path, when)) => logged.has(path) or not (minute <= when < minute + 1m))
+  }
+}
+
+test "a watcher that keeps up logs a change in no other minute" {
+  began = Clock.now()
+  watch_while(() => {
+    Watch.after(58s, :removed, "share/hr/a")
+    Watch.after(60s, :removed, "share/hr/b")
+    pause(2m)
+  })
+
+  expect logged_in_minute(began).keys() == ["hr/a"]
+  expect logged_in_minute(began + 1m).keys() == ["hr/b"]
 }
