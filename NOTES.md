@@ -33,6 +33,8 @@
 - A watcher that's more than 30 s late leaves a gap, as if it had been stopped. If its clock is set
   back, the hours that come round again hold the changes of both times. It exits if it can't write
   its log.
+- If the watcher is less late than that, what it reads late counts in both minutes, and so in both
+  hours if the hour has turned.
 - The watcher exits if the share's path comes to lead to another folder, as when a link is repointed
   or a disk is mounted over it. The minute in which that happened is a gap.
 - A week with a gap doesn't count toward `--weeks`, but what was seen in it can be the worst week.

@@ -31,6 +31,8 @@ type Watcher {
   ground: Ground,
   from: Moment,  // when the pending batch began
   pending: Pending = Pending {},
+  // what was read after that batch was due, and is the next one's too
+  overdue: Pending = Pending {},
   spotter: Spotter = Spotter.new(),
   unreadable: Set<Text> = Set(),  // the folders that the kernel won't report on
   logged_teams: (hours.Hour, List<Text>)? = none,
@@ -61,7 +63,7 @@ fn start(share: Path, log: Path, excluded: [Text]) -> Watcher {
 
 fn Watcher.record(edit self) {
   while not tasks.is_canceled() {
-    @read_events(recorder.due(@from) - Clock.now())
+    _ = @read_events(recorder.due(@from) - Clock.now())
     now = Clock.now()
     is_due = not (@from <= now < recorder.due(@from))
     if is_due or @pending.is_full() { tasks.uncanceled(forever, () => @end_batch()) }
@@ -70,7 +72,7 @@ fn Watcher.record(edit self) {
   tasks.uncanceled(forever, () => {
     // The last batch vouches for the time up to now, so it needs the events that are still queued.
     stop = Clock.monotonic() + 200ms
-    while Clock.monotonic() < stop { @read_events(stop - Clock.monotonic()) }
+    while Clock.monotonic() < stop { _ = @read_events(stop - Clock.monotonic()) }
     @end_batch()
   })
 }
@@ -95,7 +97,8 @@ fn Watcher.check_ground(edit self) {
   @tree.rescan()
 }
 
-fn Watcher.read_events(edit self, wait: Duration) {
+// Returns how many there were.
+fn Watcher.read_events(edit self, wait: Duration) -> Size {
   began = Clock.now()
   changes = tasks.limit_waits(max(wait, 1ms), () => @tree.next() else []) catch e {
     if e.reason is :closed { fail Problem.share_gone }
@@ -104,10 +107,11 @@ fn Watcher.read_events(edit self, wait: Duration) {
     Log.line("the watch failed: {e}")
     @log_loss(began, :watch_failed)
     _ = tasks.sleep(min(wait, 10s))
-    return
+    return 0
   }
 
   now = Clock.now()
+  is_overdue = now >= recorder.due(@from)
   for change in changes {
     if change.is_folder and is_too_deep(change.name) { @add_unreadable(change.name) }
     match change.kind {
@@ -119,11 +123,21 @@ fn Watcher.read_events(edit self, wait: Duration) {
       :unreadable => @add_unreadable(change.name)
       else => {
         @pending.note(change)
+        if is_overdue { @overdue.note(change) }
         found = @spotter.note(change, now, path => modified(@share, path))
         if found is some(move) { @pending.moves.push(move) }
       }
     }
   }
+
+  changes.size
+}
+
+// Events carry no time, so those that are queued when a batch is due may be from before the turn of
+// the minute or after it. The kernel hands over hundreds at a time until its queue is empty.
+fn Watcher.catch_up(edit self) {
+  stop = Clock.monotonic() + 5s
+  while @read_events(10ms) >= 100 and Clock.monotonic() < stop {}
 }
 
 // Linux can't watch a folder whose whole path is over 4,095 bytes, and the watch skips it without a
@@ -193,7 +207,9 @@ fn Watcher.log_loss(self, began: Moment, cause: Cause) {
 
 fn Watcher.end_batch(edit self) {
   @check_ground()
-  cut = recorder.cut(@from, Clock.now())
+  now = Clock.now()
+  if now >= recorder.due(@from) { @catch_up() }
+  cut = recorder.cut(@from, now)
   if cut.next_from != cut.to { Log.line("the watcher was held up, or the clock was set") }
 
   hour = hours.containing(@from)
@@ -205,7 +221,8 @@ fn Watcher.end_batch(edit self) {
   batch.unseen = teams.one_each(batch.unseen)
   if @logged_teams != listing { batch.teams = listing.1 }
   journal.add(@log, hour, :watched(batch))
-  (@from, @pending, @logged_teams) = (cut.next_from, Pending {}, listing)
+  (@from, @logged_teams) = (cut.next_from, listing)
+  @pending = replace(edit @overdue, Pending {})
   @spotter.forget_old(@from)
   share = @share
   @unreadable.retain(folder => is_still_unreadable(share, folder))
