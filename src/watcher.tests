@@ -163,6 +163,18 @@ test "a folder is unseen for as long as it can't be read" {
   expect work_seen().files == 1
 }
 
+test "a folder that can be listed but not entered stays unseen" {
+  io.make_folders("share/hr/private")
+  file_details.chmod("share/hr/private", 0)
+  watch_while(() => {
+    file_details.chmod("share/hr/private", 0o600)
+    pause(2m)
+  })
+
+  expect batches().map(batch => batch.unseen.join(" "))
+    == ["hr/private", "hr/private", "hr/private"]
+}
+
 test "a file that can't be measured is unseen, and isn't taken for removed" {
   watch_while(() => {
     save("hr/a", 3)
