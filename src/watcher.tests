@@ -175,6 +175,47 @@ test "a folder that can be listed but not entered stays unseen" {
     == ["hr/private", "hr/private", "hr/private"]
 }
 
+table Mode   | bits: Int {
+  locked     | 0
+  unlistable | 0o300
+  list_only  | 0o600
+  open       | 0o700
+}
+
+type LockStep = lock_outer(Mode) | lock_inner(Mode) | make_inner | rest(Bool)
+
+type LockSteps = List<LockStep> where it.size <= 8
+
+// Does something as a user who may go anywhere. The watcher reads no event meanwhile.
+fn as_owner<E>(work: fn() fails E) {
+  Fs.ignores_modes = true
+  work() catch _ {}  // The inner folder may not be there yet.
+  Fs.ignores_modes = false
+}
+
+test "whatever its folders' modes, a file is logged or its team is unseen" (steps: LockSteps) {
+  io.make_folders("share/hr/outer")
+  file_details.chmod("share/hr/outer", each(Mode.all).bits)
+  var watcher = start("share", "log", [])
+  for step in steps + [:make_inner, :rest(true)] {
+    match step {
+      :lock_outer(mode) => as_owner(() => file_details.chmod("share/hr/outer", mode.bits))
+      :lock_inner(mode) => as_owner(() => file_details.chmod("share/hr/outer/inner", mode.bits))
+      :make_inner => as_owner(() => io.make_folders("share/hr/outer/inner"))
+      :rest(ends_batch) => {
+        watcher.catch_up()
+        if ends_batch { watcher.end_batch() }
+      }
+    }
+  }
+
+  as_owner(() => save("hr/outer/inner/a", 3))
+  watcher.catch_up()
+  watcher.end_batch()
+  last = batches().last() else panic("a batch has just ended")
+  expect work_seen().files == 1 or last.unseen.any(path => teams.of(path) == "hr")
+}
+
 test "a file that can't be measured is unseen, and isn't taken for removed" {
   watch_while(() => {
     save("hr/a", 3)
