@@ -30,6 +30,8 @@
   lost events for every team. A loss in an hour's first minutes also spoils the hour before.
 - A file or folder that can't be read, is mounted from another machine, or is a folder over 3,072
   bytes deep is lost events for its own team. A share that's on another machine is refused.
+- A folder that the watcher says it can't watch stays lost until it goes, its own mode or owner
+  changes, or the watcher is started again. Unlocking a folder above it isn't enough.
 - A watcher that's more than 30 s late leaves a gap, as if it had been stopped. If its clock is set
   back, the hours that come round again hold the changes of both times. It exits if it can't write
   its log.

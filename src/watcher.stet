@@ -34,7 +34,10 @@ type Watcher {
   // what was read after that batch was due, and is the next one's too
   overdue: Pending = Pending {},
   spotter: Spotter = Spotter.new(),
-  unreadable: Set<Text> = Set(),  // the folders that the kernel won't report on
+  // The folders that the kernel won't report on, and whether the watch has since tried each again.
+  // It does that at an event on the folder itself and after a loss, and not when it becomes
+  // readable.
+  unreadable: Map<Text, Bool> = Map(),
   logged_teams: (hours.Hour, List<Text>)? = none,
 }
 
@@ -118,10 +121,12 @@ fn Watcher.read_events(edit self, wait: Duration) -> Size {
       :watch_ended => fail Problem.share_gone
       :events_lost => {
         @log_loss(began, :overflow)
+        for _, edit was_retried in @unreadable { was_retried = true }
         @find_unreadable()
       }
       :unreadable => @add_unreadable(change.name)
       else => {
+        if change.is_folder { @note_retry(change.name) }
         @pending.note(change)
         if is_overdue { @overdue.note(change) }
         found = @spotter.note(change, now, path => modified(@share, path))
@@ -147,10 +152,11 @@ fn is_too_deep(folder: [u8]) -> Bool { folder.size > 3072 }
 // The watch says when an unreadable folder arrives, but not that one was there all along.
 fn Watcher.find_unreadable(edit self) {
   file_trees.walk("{@share}/.", entry => {
-    path = entry.relative_path
-    if @excluded.has(system.decode_file_name(path)) { return :skip }
-    if entry.event is :failed(_) or (entry.event is :found(:folder) and is_too_deep(path)) {
-      @add_unreadable(path)
+    path = system.decode_file_name(entry.relative_path)
+    if @excluded.has(path) { return :skip }
+    is_shut = entry.event is :found(:folder) and is_out_of_reach(@share, path)
+    if is_shut or entry.event is :failed(_) {
+      @add_unreadable(entry.relative_path)
       return :skip
     }
 
@@ -160,9 +166,16 @@ fn Watcher.find_unreadable(edit self) {
 
 fn Watcher.add_unreadable(edit self, name: [u8]) {
   folder = system.decode_file_name(name)
-  if @unreadable.add(folder) {
+  if not @unreadable.has(folder) {
     Log.line("can't watch {folder}, so its team's hours are unknown")
   }
+
+  @unreadable[folder] = false
+}
+
+fn Watcher.note_retry(edit self, name: [u8]) {
+  edit was_retried = @unreadable.get(system.decode_file_name(name)) else return
+  was_retried = true
 }
 
 // If a link has taken the place of a folder on the way, whatever it leads to is another file.
@@ -176,11 +189,18 @@ fn modified(share: Path, path: Str) -> Moment? {
   file.modified.moment()
 }
 
-fn is_still_unreadable(share: Path, folder: Str) -> Bool {
+fn is_still_unreadable(share: Path, folder: Str, was_retried: Bool) -> Bool {
   _ = io.Folder.open_to_read(share).list_names(folder) catch e {
     return e.reason is not :missing | :not_folder | :link
   }
 
+  not was_retried or is_out_of_reach(share, folder)
+}
+
+// A folder that can be listed still can't be watched if it's too deep, or can't be entered. If it
+// can't, a look at any name in it is denied.
+fn is_out_of_reach(share: Path, folder: Str) -> Bool {
+  _ = stat(share, "{folder}/any".trim_prefix("/")) catch _ { return true }
   is_too_deep(folder)
 }
 
@@ -225,7 +245,7 @@ fn Watcher.end_batch(edit self) {
   @pending = replace(edit @overdue, Pending {})
   @spotter.forget_old(@from)
   share = @share
-  @unreadable.retain(folder => is_still_unreadable(share, folder))
+  @unreadable.retain((folder, was_retried) => is_still_unreadable(share, folder, was_retried))
 }
 
 fn Watcher.list_teams(self) -> List<Text> {

@@ -216,6 +216,33 @@ test "whatever its folders' modes, a file is logged or its team is unseen" (step
   expect work_seen().files == 1 or last.unseen.any(path => teams.of(path) == "hr")
 }
 
+test "a folder that was made in a locked one stays unseen until the watch tries it again" {
+  io.make_folders("share/hr/outer")
+  var watcher = start("share", "log", [])
+  io.make_folders("share/hr/outer/inner")
+  for mode in [0, 0o700, 0o700] {
+    file_details.chmod("share/hr/outer", mode)
+    watcher.catch_up()
+    watcher.end_batch()
+  }
+
+  if each(true, false) {
+    file_details.chmod("share/hr/outer/inner", 0o750)
+  } else {
+    Watch.emit(-1, :events_lost, false, 0, [])
+  }
+
+  tasks.cancel_when(
+    () => watcher.record(),
+    () => {
+      pause(1m)
+      save("hr/outer/inner/a", 3) catch _ { panic("the folder is open") }
+    },
+  )
+
+  expect batches().map(batch => batch.unseen.size) == [1, 1, 1, 1, 0] and work_seen().files == 1
+}
+
 test "a file that can't be measured is unseen, and isn't taken for removed" {
   watch_while(() => {
     save("hr/a", 3)
