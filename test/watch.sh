@@ -90,6 +90,31 @@ for log in deep still_deep; do
 done
 rm -r share/tax/000*
 
+# The share's own path counts toward Linux's limit, even if it's reached by a link. However the two
+# add up, a file is logged, or its team is unknown, or the share is refused.
+long_path() { for _ in $(seq "$1"); do printf %099d/ 0; done; }
+mv share usual
+for lengths in '1 30' '8 30' '8 33' '12 29' '16 20' '16 28'; do
+  set -- $lengths
+  mkdir -p "long/$(long_path "$1")"
+  ln -sfn "long/$(long_path "$1")" share
+  (cd -P share && mkdir -p "hr/$(long_path "$2")")
+  "$PROGRAM" watch share --log long/log 2> long/err &
+  watcher=$!
+  wait_for grep -qsE 'watching|path is too long' long/err
+  if grep -q watching long/err; then
+    (cd -P share && echo > "hr/$(long_path "$2")file")
+    stop
+    grep -qE '/file"|"unseen":\["hr/' long/log/*.jsonl || { echo "idle at $lengths"; exit 1; }
+  else
+    test "$1" -gt 8
+    if wait "$watcher"; then exit 1; fi
+  fi
+  rm -r long
+done
+rm share
+mv usual share
+
 mkdir share/hr/case
 echo notes > share/hr/case/notes
 touch -d yesterday share/hr/leave
