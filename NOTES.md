@@ -29,7 +29,8 @@
 - An overflow, a failed watch, a mount or unmount inside the share, and a damaged line in the log are
   lost events for every team. A loss in an hour's first minutes also spoils the hour before.
 - A file or folder that can't be read, is mounted from another machine, or is a folder over 3,072
-  bytes deep is lost events for its own team. A share that's on another machine is refused.
+  bytes deep is lost events for its own team. A share is refused if it's on another machine, or if
+  its own path is over 1,000 bytes.
 - A folder that the watcher says it can't watch stays lost until it goes, its own mode or owner
   changes, or the watcher is started again. Unlocking a folder above it isn't enough.
 - A watcher that's more than 30 s late leaves a gap, as if it had been stopped. If its clock is set

@@ -17,6 +17,7 @@ import ./teams
 pub table Problem | message: LogLine {
   share_gone      | "the share was removed, moved, replaced or unmounted"
   share_remote    | "the share is mounted from another machine, so watch it there"
+  share_too_deep  | "the share's path is too long"
 }
 
 // What the share lies on. The numbers are the anchors of its top, and of the disks inside it.
@@ -81,7 +82,9 @@ fn Watcher.record(edit self) {
 }
 
 fn read_ground(share: Path, anchored: Anchors) -> Ground {
-  found = mounts.of_share(io.read("/proc/self/mounts"), io.real_path(share))
+  real_path = io.real_path(share)
+  if max(real_path.size, "{share}".size) > max_share_path { fail Problem.share_too_deep }
+  found = mounts.of_share(io.read("/proc/self/mounts"), real_path)
   if found.is_remote { fail Problem.share_remote }
   Ground {
     mounts: found,
@@ -146,7 +149,9 @@ fn Watcher.catch_up(edit self) {
 }
 
 // Linux can't watch a folder whose whole path is over 4,095 bytes, and the watch skips it without a
-// word. This leaves room for the share's own path.
+// word. So that's split between the share's own path and the path inside it.
+const max_share_path = 1000
+
 fn is_too_deep(folder: [u8]) -> Bool { folder.size > 3072 }
 
 // The watch says when an unreadable folder arrives, but not that one was there all along.
