@@ -131,7 +131,7 @@ test "a plan that's asked for wrongly is refused" with scenarios {
 // Runs `scene` on a machine that has this log, and one window of an hour, on Monday 8 March.
 fn with_log(log: Sample, scene: fn(), time_zone: Str = "UTC0") {
   scenarios.run(main, autostart: false, settings: ["TZ={time_zone}"], () => {
-    for (name, contents) in log.files() { write_file("log/{name}", contents) }
+    add_to_log(log)
     write_file("windows", "2027-03-08 11:00 1h\n")
     scene()
   })
@@ -186,6 +186,17 @@ test "every report leaves out the days before --since, by the local clock" with 
       == "Mon 2027-02-08 00:00 JST  hr: 1 file, 5 B\n"
     expect run_command("week --log log").stdout.contains("??")
     expect not run_command("week --log log --since 2027-02-08").stdout.contains("??")
+  })
+}
+
+fn add_to_log(more: Sample) {
+  for (name, contents) in more.files() { write_file("log/{name}", contents) }
+}
+
+test "an hour that was logged while the clock was years ahead hides no team" with scenarios {
+  with_log(two_weeks(), () => {
+    add_to_log(samples.idle(["hr"], "2037-01-01 00:00", "2037-01-01 01:00"))
+    expect run_plan().stdout.starts_with("Scheduled 2 of 2")
   })
 }
 
