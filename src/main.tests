@@ -200,6 +200,20 @@ test "an hour that was logged while the clock was years ahead hides no team" wit
   })
 }
 
+test "no report depends on an hour that hasn't begun yet" with scenarios {
+  command = each("hours", "week", "plan --windows windows --speed 1")
+  day = each("2027-03-01", "2027-03-08", "2037-01-01")  // It's 09:00 on the first of these.
+  var ahead = samples.idle(each(["hr"], ["hr", "new", "tax"]), "{day} 10:00", "{day} 12:00")
+  ahead.change("{day} 10:30", "hr/archive", 3601)
+  ahead.overflow("{day} 11:00")
+  with_log(two_weeks(), () => {
+    before = run_command("{command} --log log")
+    add_to_log(ahead)
+    after = run_command("{command} --log log")
+    expect after.stdout == before.stdout and after.exit_code == before.exit_code
+  })
+}
+
 test "a window that has begun is skipped, though it hasn't ended" with scenarios {
   with_log(two_weeks(), () => {
     write_file("windows", "2027-03-01 08:59 4h\n2027-03-01 13:00 1h\n")
