@@ -40,6 +40,7 @@
   hours if the hour has turned.
 - The watcher exits if the share's path comes to lead to another folder, as when a link is repointed
   or a disk is mounted over it. The minute in which that happened is a gap.
+- Hours of the log that are dated in the future are left out of every report, with a warning.
 - A week with a gap doesn't count toward `--weeks`, but what was seen in it can be the worst week.
 - The log is in hours of UTC, and a lead and a window are rounded outward to those. If a window opens
   partway through an hour, its leftover work is the most of three: at that hour's start, at its end,

@@ -162,9 +162,14 @@ pub NoTeams is Shown {
   fn text(self) -> LogLine { "the log has no teams yet" }
 }
 
-// Reads the hours that begin at `since` or later, for the teams that had a folder most recently.
-pub fn load(log: Path, since: Moment?) -> History {
-  wanted = journal.logged_hours(log).filter(hour => hours.start(hour) >= (since else return true))
+// Reads the hours that begin from `since` to `until`, for the teams that had a folder most
+// recently.
+pub fn load(log: Path, since: Moment?, until: Moment? = none) -> History {
+  wanted = journal.logged_hours(log).filter(hour => {
+    start = hours.start(hour)
+    (since else start) <= start <= (until else start)
+  })
+
   var history = History.new(latest_teams(log, wanted))
   if history.teams.is_empty() { fail NoTeams {} }
   for hour in wanted { history.add_hour(hour, journal.read(log, hour)) }

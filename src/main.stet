@@ -10,6 +10,8 @@ import ./activity
 import ./estimates { Copier }
 import ./evidence
 import ./history { History }
+import ./hours
+import ./journal
 import ./plan { Terms }
 import ./speed { Speed }
 import ./watcher
@@ -105,7 +107,13 @@ fn watch(share: Path, options: Watch) -> u8 {
 }
 
 fn load(log: cli.File, since: time.Date?, local: Zone) -> History {
-  history.load(log.path(), since.map(date => local.start_of_day(date)))
+  now = Clock.now()
+  ahead = journal.logged_hours(log.path()).count(hour => hours.start(hour) > now)
+  if ahead > 0 {
+    io.print_error("moving-hour: skipping {ahead.with_noun("hour", "hours")} dated in the future")
+  }
+
+  history.load(log.path(), since.map(date => local.start_of_day(date)), until: now)
 }
 
 fn print(report: Str) { io.with_stdout(add => add(report)) }

@@ -211,6 +211,7 @@ test "no report depends on an hour that hasn't begun yet" with scenarios {
     add_to_log(ahead)
     after = run_command("{command} --log log")
     expect after.stdout == before.stdout and after.exit_code == before.exit_code
+    expect after.stderr == "moving-hour: skipping 2 hours dated in the future\n"
   })
 }
 
