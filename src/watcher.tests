@@ -334,6 +334,16 @@ test "a local disk is watched from when it's mounted" {
   expect batches().all(batch => batch.unseen.is_empty())
 }
 
+test "a snapshot that's mounted in an excluded folder isn't a loss" {
+  io.make_folders("share/.snapshots/noon")
+  watch_while(excluded: [".snapshots"], () => {
+    mount_local("/here/share/.snapshots/noon")
+    pause(2m)
+  })
+
+  expect entries().all(entry => entry is :watched(_))
+}
+
 test "a disk that's unmounted and put back is a loss, though the table of mounts is the same" {
   io.make_folders("share/hr/disk")
   mount_local("/here/share/hr/disk")
