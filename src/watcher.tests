@@ -344,6 +344,34 @@ test "a snapshot that's mounted in an excluded folder isn't a loss" {
   expect entries().all(entry => entry is :watched(_))
 }
 
+test "whatever happens in an excluded folder, and whatever its name, the log shows no sign" {
+  raw_name: List<u8> = each(copy "bin".bytes, copy `a\b*`.bytes, [0xe9])
+  name = system.decode_file_name(raw_name)
+  inner = in_share("share", "{name}/inner")
+  io.make_folders(inner)
+  watch_while(excluded: [name], () => {
+    match each(0..4) {
+      0 => save("{name}/inner/a", 3)
+      1 => io.remove(inner)
+      2 => {
+        io.make_folders("locked")
+        file_details.chmod("locked", 0o300)
+        io.rename("locked", "{inner}/locked")
+      }
+      else => {
+        kind = each("ext4", "nfs")
+        Fs.files["/proc/self/mounts"] = concat(["x /here/share/", raw_name, "/inner {kind} rw 0 0"])
+      }
+    }
+
+    pause(2m)
+  })
+
+  expect entries().all(entry => {
+    entry is :watched(batch) and batch.changes.is_empty() and batch.unseen.is_empty()
+  })
+}
+
 test "a disk that's unmounted and put back is a loss, though the table of mounts is the same" {
   io.make_folders("share/hr/disk")
   mount_local("/here/share/hr/disk")
