@@ -51,9 +51,8 @@ pub fn run(share: Path, log: Path, excluded: [Text] = []) {
 // From here on, the kernel queues the events.
 fn start(share: Path, log: Path, excluded: [Text]) -> Watcher {
   anchored = anchors.open(share)
-  ground = read_ground(share, anchored)
-  patterns = excluded.map(name => "/{name}")
-  tree = file_watch.watch_tree(share, patterns.map(pattern => pattern[..]))
+  ground = read_ground(share, anchored, excluded)
+  tree = file_watch.watch_tree_filtered(share, [], (path, _) => is_excluded(path, excluded))
   var watcher = Watcher { share, log, excluded, tree, anchors: anchored, ground, from: Clock.now() }
   watcher.find_unreadable()
   for entry in io.list(share) {
@@ -81,11 +80,17 @@ fn Watcher.record(edit self) {
   })
 }
 
-fn read_ground(share: Path, anchored: Anchors) -> Ground {
+// The watch's own patterns can't spell a name that isn't UTF-8.
+fn is_excluded(path: [u8], excluded: [Text]) -> Bool {
+  not path.has('/') and excluded.has(system.decode_file_name(path))
+}
+
+fn read_ground(share: Path, anchored: Anchors, excluded: [Text]) -> Ground {
   real_path = io.real_path(share)
   if max(real_path.size, "{share}".size) > max_share_path { fail Problem.share_too_deep }
-  found = mounts.of_share(io.read("/proc/self/mounts"), real_path)
+  var found = mounts.of_share(io.read("/proc/self/mounts"), real_path)
   if found.is_remote { fail Problem.share_remote }
+  found.inside.retain(mount => not excluded.has(teams.of(mount.path)))
   Ground {
     mounts: found,
     top: anchored.number_of(share),
@@ -95,7 +100,7 @@ fn read_ground(share: Path, anchored: Anchors) -> Ground {
 
 // Linux doesn't report a mount, or the changes on it until it's watched.
 fn Watcher.check_ground(edit self) {
-  ground = read_ground(@share, @anchors)
+  ground = read_ground(@share, @anchors, @excluded)
   if ground == @ground { return }
   if ground.top != @ground.top { fail Problem.share_gone }
   @log_loss(@from, :remounted)
@@ -106,7 +111,9 @@ fn Watcher.check_ground(edit self) {
 // Returns how many there were.
 fn Watcher.read_events(edit self, wait: Duration) -> Size {
   began = Clock.now()
-  changes = tasks.limit_waits(max(wait, 1ms), () => @tree.next() else []) catch e {
+  changes = tasks.limit_waits(max(wait, 1ms), () => {
+    @tree.next_skipping((path, _) => is_excluded(path, @excluded)) else []
+  }) catch e {
     if e.reason is :closed { fail Problem.share_gone }
 
     // The next call tries again, as it should if the system was only short of watches.
