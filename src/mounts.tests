@@ -34,3 +34,8 @@ test "a cluster's disk, a bucket and a virtual machine's shared folder are all r
   kind = each("gpfs", "beegfs", "ceph", "fuse.s3fs", "fuse.sshfs", "vboxsf", "virtiofs", "smb3")
   expect of_share("elsewhere /srv {kind} rw 0 0", "/srv/share").is_remote
 }
+
+test "a WebDAV drive and a pool of disks aren't taken for local" {
+  kind = each("fuse", "fuse.mergerfs")
+  expect of_share("elsewhere /srv {kind} rw 0 0", "/srv/share").is_remote
+}
