@@ -39,3 +39,16 @@ test "a WebDAV drive and a pool of disks aren't taken for local" {
   kind = each("fuse", "fuse.mergerfs")
   expect of_share("elsewhere /srv {kind} rw 0 0", "/srv/share").is_remote
 }
+
+test "a kind that nobody has heard of isn't trusted, under the share or inside it" (word: u32) {
+  kind = "{each("", "fuse.", "ext4")}{word}fs"
+  expect of_share("x /srv {kind} rw 0 0", "/srv/share").is_remote
+  expect of_share("x /srv/share/hr {kind} rw 0 0", "/srv/share").remote_folders() == ["hr"]
+}
+
+test "the usual disks are trusted, also once they've been mounted on demand" {
+  kind = each("ext4", "xfs", "btrfs", "zfs", "tmpfs", "overlay", "fuseblk")
+  place = each("/srv", "/srv/share/hr")
+  found = of_share("systemd-1 {place} autofs rw 0 0\nx {place} {kind} rw 0 0", "/srv/share")
+  expect not found.is_remote and found.remote_folders().is_empty()
+}
