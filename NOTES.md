@@ -10,6 +10,8 @@
 - **How often is "regularly"?** We take it as on three different days (`--trade-days`).
 - **Is a folder that takes over an old one's name the same team?** We take it that it is, as after a
   restore from backup, so the old folder's hours still count. If it isn't, use `--since`.
+- **Should there be a way to vouch for a kind of file system?** Any kind that src/mounts.stet doesn't
+  list as local is taken to be on another machine, FUSE included. The alternative is an option.
 
 ## Rules that must always hold
 1. A file that's saved fifty times between copies counts once, at the size it was last seen with.

@@ -250,7 +250,7 @@ test "a share on another machine is refused, with a code that says so" with scen
     write_file("/proc/self/mounts", "pc:/x / nfs rw 0 0\n")
     expect run_command("watch share --log log") == CommandResult {
       exit_code: 1,
-      stderr: "moving-hour: the share is mounted from another machine, so watch it there\n",
+      stderr: "moving-hour: the share isn't on a known kind of local disk, so watch it where its disks are\n",
     }
   })
 }

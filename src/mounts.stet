@@ -2,14 +2,15 @@
 // this machine, so a folder that's mounted from another would look quiet however busy it was.
 import system
 
-const remote_kinds: List<Text> = [
-  "nfs", "nfs4", "cifs", "smb3", "9p", "afs", "ceph", "gfs2", "lustre", "ocfs2", "virtiofs",
-  "beegfs", "gpfs", "vboxsf", "fuse.ceph-fuse", "fuse.gcsfuse", "fuse.glusterfs", "fuse.juicefs",
-  "fuse.rclone", "fuse.s3fs", "fuse.sshfs", "fuse.vmhgfs-fuse",
+// Any other kind is taken to be remote, since new ones keep coming, and FUSE can hide anything.
+const local_kinds: List<Text> = [
+  "bcachefs", "btrfs", "ecryptfs", "erofs", "exfat", "ext2", "ext3", "ext4", "f2fs", "fuseblk",
+  "hfsplus", "iso9660", "jfs", "nilfs2", "ntfs", "ntfs3", "overlay", "ramfs", "reiserfs", "rootfs",
+  "squashfs", "tmpfs", "ubifs", "udf", "vfat", "xfs", "zfs",
 ]
 
 pub data Mounts {
-  is_remote: Bool = false,  // whether the share itself is on another machine
+  is_remote: Bool = false,  // whether the share itself may be on another machine
   inside: List<Mount> = [],
 }
 
@@ -22,11 +23,12 @@ pub fn of_share(mount_table: [u8], share: Str) -> Mounts {
   for line in mount_table.split('\n') {
     [_, point, kind, ..] = line.split(' ').list() else continue
     place = system.decode_file_name(unescape(point))
-    is_remote = remote_kinds.any(remote => remote.bytes == kind)
+    is_remote = not local_kinds.any(local => local.bytes == kind)
     if with_slash(share).starts_with(with_slash(place)) {
       // The share is on the nearest mount above it, and of two at one place, on the later.
       if place.size >= nearest { (nearest, mounts.is_remote) = (place.size, is_remote) }
     } else if place.strip_prefix(with_slash(share)) is some(path) {
+      mounts.inside.retain(earlier => earlier.path != path)
       mounts.inside.push(Mount { path, is_remote })
     }
   }

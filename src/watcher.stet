@@ -16,7 +16,7 @@ import ./teams
 
 pub table Problem | message: LogLine {
   share_gone      | "the share was removed, moved, replaced or unmounted"
-  share_remote    | "the share is mounted from another machine, so watch it there"
+  share_remote    | "the share isn't on a known kind of local disk, so watch it where its disks are"
   share_too_deep  | "the share's path is too long"
 }
 
