@@ -77,9 +77,14 @@ type Count = Int where it >= 1
 
 fn watch(share: Path, options: Watch) -> u8 {
   // Nothing is written until the log is known to be outside the share.
-  claim before io.make_private_folders(_) { io.is_within returned false }
+  claim before io.make_private_folders(made) {
+    last io.is_within(inner, outer) returned false and inner == made and outer == share
+  }
+
   claim before io.lock(_, _, _) { io.is_within returned false }
-  claim before watcher.run(_, _, _) { io.is_within returned false }
+  claim before watcher.run(watched, written, _) {
+    last io.is_within(inner, outer) returned false and inner == written and outer == watched
+  }
 
   log = options.log.path()
   if io.is_within(log, share) {
