@@ -29,6 +29,7 @@ pub type Spotter {
   departures: Map<Int, Departure> = Map(),  // by the number that the kernel gives each rename
   arrivals: Map<(Text, Bool), Arrival> = Map(),  // by `key`
   listing: (Text, Text)? = none,  // the old and new paths of an old folder that was just renamed
+  old_folders: Map<Text, Moment> = Map(),  // those that were listed, and then found to be renamed
   swept: Moment = Moment.epoch(),
 }
 
@@ -96,10 +97,20 @@ pub fn Spotter.note(
   none
 }
 
+// The latest arrival of the same name as `path`, unless it only came along with an old folder.
+fn Spotter.namesake(self, path: Str, is_folder: Bool) -> read Arrival? {
+  seen = try @arrivals.get(key(path, is_folder))
+  if seen.was_listed and @is_in_old_folder(seen.path) { none } else { seen }
+}
+
+fn Spotter.is_in_old_folder(self, path: Str) -> Bool {
+  path.cut_last('/') is (above, some(_)) and (@old_folders.has(above) or @is_in_old_folder(above))
+}
+
 // A copy is often made under a temporary name, and is no less new when it's renamed. Returns
 // whether what was renamed is new.
 fn Spotter.follow(edit self, from: Str, to: Str, is_folder: Bool, now: Moment) -> Bool {
-  if @arrivals.get(key(from, is_folder))?.path != from { return false }
+  if @namesake(from, is_folder)?.path != from { return false }
   seen = @arrivals.swap_remove(key(from, is_folder)) else panic("it was just found")
   @arrivals[key(to, is_folder)] = Arrival { ..seen, path: to, last: now }
   true
@@ -108,14 +119,10 @@ fn Spotter.follow(edit self, from: Str, to: Str, is_folder: Bool, now: Moment) -
 // A rename into a folder that isn't watched yet has no second half, and what was renamed is listed
 // there instead. Returns its new path, and stops taking it for new, along with all that's in it.
 fn Spotter.take_listed(edit self, from: Str, is_folder: Bool, now: Moment) -> Text? {
-  seen = try @arrivals.get(key(from, is_folder))
+  seen = try @namesake(from, is_folder)
   if not seen.was_listed or seen.path == from or now - seen.first > slack { return none }
   to = (try @arrivals.swap_remove(key(from, is_folder))).path
-  if is_folder {
-    below = "{to}/"
-    @arrivals.retain((_, other) => not other.path.starts_with(below))
-  }
-
+  if is_folder { @old_folders[to] = now }
   to
 }
 
@@ -126,7 +133,7 @@ fn Spotter.copy_of(
   now: Moment,
   modified: fn(Str) -> Moment?,
 ) -> Move? {
-  seen = try @arrivals.get(key(original, is_folder))
+  seen = try @namesake(original, is_folder)
   move = try between_teams(original, seen.path, :copied)
   if now - seen.last > patience or (try modified(seen.path)) > seen.first - slack { return none }
   move
@@ -149,4 +156,5 @@ pub fn Spotter.forget_old(edit self, now: Moment) {
   @swept = now
   @departures.retain((_, departure) => now - departure.at <= patience)
   @arrivals.retain((_, seen) => now - seen.last <= patience)
+  @old_folders.retain((_, found) => now - found <= patience)
 }
