@@ -12,6 +12,11 @@
   restore from backup, so the old folder's hours still count. If it isn't, use `--since`.
 - **Should there be a way to vouch for a kind of file system?** Any kind that src/mounts.stet doesn't
   list as local is taken to be on another machine, FUSE included. The alternative is an option.
+- **Do the teams use hard links or bind mounts?** A write counts only under the name that was used.
+  So a file that two teams share is missing from one's estimate, and from both if the name is outside
+  the share. The alternative is an index of every file's inode, made at each start.
+- **Is any file kept open and written through a memory map,** as by some databases? It counts only
+  when it's closed. The alternative is to look at every file's date each hour.
 
 ## Rules that must always hold
 1. A file that's saved fifty times between copies counts once, at the size it was last seen with.
@@ -52,7 +57,8 @@
 - A window that has already begun is skipped, with a warning. Windows that overlap are refused.
 - A move is a rename between teams. It's also a new file that keeps an older date, if within a minute
   one of its name is removed from another team, or goes to an excluded folder or out of the share.
-  The new file may have had a temporary name at first. A renamed folder is one move.
+  The new file may have had a temporary name at first. A renamed folder is one move. A move into a
+  folder that was made a moment before is only spotted if it keeps its name.
 - Trade is in either direction, and links groups: if A trades with B and B with C, all move together.
 - The teams in a window are copied one after another, and each is given its own worst week.
 - A speed is in bytes, with 1,000 to the kB. One in bits, such as `100Mb/s`, is refused.

@@ -32,13 +32,9 @@ type Watcher {
   ground: Ground,
   from: Moment,  // when the pending batch began
   pending: Pending = Pending {},
-  // what was read after that batch was due, and is the next one's too
-  overdue: Pending = Pending {},
+  overdue: Pending = Pending {},  // the part of that which came late, and is the next batch's too
   spotter: Spotter = Spotter.new(),
-  // The folders that the kernel won't report on, and whether the watch has since tried each again.
-  // It does that at an event on the folder itself and after a loss, and not when it becomes
-  // readable.
-  unreadable: Map<Text, Bool> = Map(),
+  unreadable: Map<Text, Bool> = Map(),  // the folders that aren't watched, and if each was retried
   logged_teams: (hours.Hour, List<Text>)? = none,
 }
 
@@ -185,6 +181,8 @@ fn Watcher.add_unreadable(edit self, name: [u8]) {
   @unreadable[folder] = false
 }
 
+// The watch tries a folder again at an event on the folder itself, and after a loss. One that
+// becomes readable in any other way, as when a folder above it is unlocked, still isn't watched.
 fn Watcher.note_retry(edit self, name: [u8]) {
   edit was_retried = @unreadable.get(system.decode_file_name(name)) else return
   was_retried = true
