@@ -1,32 +1,37 @@
 # Notes
 
 ## Open questions
-- **Does a stopped watcher count as "lost events"?** Its hours are unknown either way, and are never
-  evidence of quiet. But events that the kernel dropped are a sign of a rush, so they rule that time
-  of the week out altogether, whatever the other weeks show. A restart is no such sign, so it only
-  sets that week aside, and other weeks can still speak for the window.
-- **When was the copy before the final one?** The spec doesn't say. We take it that a background
-  copy starts a fixed time before each window (`--lead`), and has ended when the window opens.
-- **How often is "regularly"?** We take it as on three different days (`--trade-days`).
-- **Is a folder that takes over an old one's name the same team?** We take it that it is, as after a
-  restore from backup, so the old folder's hours still count. If it isn't, use `--since`.
-- **Should there be a way to vouch for a kind of file system?** Any kind that src/mounts.stet doesn't
-  list as local is taken to be on another machine, FUSE included. The alternative is an option.
-- **Do the teams use hard links or bind mounts?** A write counts only under the name that was used.
-  So a file that two teams share is missing from one's estimate, and from both if the name is outside
-  the share. The alternative is an index of every file's inode, made at each start.
-- **Is any file kept open and written through a memory map,** as by some databases? It counts only
-  when it's closed. The alternative is to look at every file's date each hour.
+- **Should a trade with a moved team still be shown once its folder has gone?** We take it that it
+  shouldn't, since no trade with a folder that has gone has ever been shown.
 
 ## Rules that must always hold
 1. A file that's saved fifty times between copies counts once, at the size it was last seen with.
 2. An hour that the watcher didn't see all of is never passed off as quiet.
 3. No window is given more estimated copying than it can hold.
-4. Teams that regularly trade files move in the same window, or not at all.
-5. No team is left out of the schedule while a window that's known to suit it has room.
+4. Teams that regularly trade files move in the same window, or not at all, while both are yet to
+   move.
+5. No team that's yet to move is left out of the schedule while a known window that the agreed lines
+   allow has room for its group.
 6. The watcher never changes anything in the teams' folders.
+7. No team is ever booked against an agreed line.
+8. A kept team never loses its place to a group with no keep, even if the search is cut short.
+9. If a plan leaves no kept team out, adding its keep lines to the agreed file gives the same
+   schedule again.
 
 ## Other rules
+- A stopped watcher isn't "lost events". Its hours are unknown and set that week aside, but other
+  weeks can still speak for the window. Lost events are a sign of a rush, so they rule that time of
+  the week out, whatever the other weeks show.
+- The copy before the final one starts a fixed time before each window (`--lead`), and is taken to
+  have ended when the window opens.
+- Teams trade "regularly" if they do so on three different days (`--trade-days`).
+- A folder that takes over an old one's name is the same team, so the old folder's hours still
+  count. `--since` leaves them out.
+- A kind of file system that src/mounts.stet doesn't list as local is taken to be on another machine,
+  FUSE included. There's no way to vouch for one.
+- A write through a hard link or a bind mount counts only under the name that was used. So a file
+  that two teams share is missing from one's estimate, and from both if the name is outside the share.
+- A file that's kept open and written through a memory map counts only when it's closed.
 - A file that's gone by the time of the final copy costs nothing. A renamed file, or one in a renamed
   folder, is copied again. A file that's opened for writing and closed counts as changed, and a new
   mode or owner doesn't.
@@ -59,6 +64,18 @@
   one of its name is removed from another team, or goes to an excluded folder or out of the share.
   The new file may have had a temporary name at first. A renamed folder is one move. A move into a
   folder that was made a moment before is only spotted if it keeps its name.
-- Trade is in either direction, and links groups: if A trades with B and B with C, all move together.
+- Trade is in either direction, and links groups: if A trades with B and B with C, all move together,
+  unless B has moved.
 - The teams in a window are copied one after another, and each is given its own worst week.
 - A speed is in bytes, with 1,000 to the kB. One in bits, such as `100Mb/s`, is refused.
+- Only a team that a keep names counts as kept, and is moved "as agreed". Its partners are bound by
+  the keep, but don't count toward the most kept teams.
+- A keep names a window by the very time that it opens, so with its seconds if it has any.
+- In the agreed file, a comment may be indented, but can't follow a rule, since a team's name may have
+  a #. Any other line that isn't UTF-8 is malformed. Malformed lines are refused before the log is
+  read, and so before a line that names no team or no window.
+- A TEAM that's exactly a folder's name means just that team. Any other means every team whose name
+  is printed that way, apart from spaces at its ends. Where that wouldn't single a team out,
+  `--keep-lines` writes a slash and the percent-encoded name, as in `/hr%20`, which any line may use.
+- "Unknown for every team" means every team that's yet to move.
+- If the last folder has gone and the agreed file names a moved team, the plan is of no teams.
