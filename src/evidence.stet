@@ -121,17 +121,22 @@ fn Report.left_out(self, group: [Size]) -> Text {
   var text =
     "Not scheduled: {@names(group)}{if group.size > 1 { ", which move together" } else { "" }}\n"
   for at, outlook in @plan.outlooks {
-    reason = if outlook.cost_of(group) is some(cost) {
-      room = @plan.schedule.room[at]
-      "needs {wording.time(cost.time)}, which is {wording.time(cost.time - room)} more than is free"
-    } else {
-      "unknown"
-    }
-
-    text.add("  {@moment(outlook.window.start)}: {reason}\n")
+    text.add("  {@moment(outlook.window.start)}: {@obstacle(group, at)}\n")
   }
 
   text
+}
+
+// The first reason why a group that's left out can't have a window.
+fn Report.obstacle(self, group: [Size], window: Int) -> Text {
+  outlook = @plan.outlooks[window]
+  if @terms.agreed.line_against(group, outlook.window, @local) is some(line) {
+    return "ruled out by line {line}"
+  }
+
+  cost = outlook.cost_of(group) else return "unknown"
+  room = @plan.schedule.room[window]
+  "needs {wording.time(cost.time)}, which is {wording.time(cost.time - room)} more than is free"
 }
 
 fn Report.trade(self, trade: Trade) -> Text {

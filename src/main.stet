@@ -7,6 +7,7 @@ import system
 import time
 import zone { Zone }
 import ./activity
+import ./agreed
 import ./estimates { Copier }
 import ./evidence
 import ./history { History }
@@ -62,6 +63,7 @@ data Plan {
   lead: Lead = 24h,  // how long before a window the earlier copy starts
   weeks: Count = 2,  // how many weeks must have been watched throughout a window and its lead
   trade_days: Count = 3,  // teams that trade files on this many days move together
+  agreed: cli.File?,  // a line for each thing that's been agreed: avoid DATE DATE TEAM
 }
 
 Plan is cli.Cli {
@@ -69,6 +71,7 @@ Plan is cli.Cli {
   since as "--since DATE"
   windows as "--windows FILE"
   speed as "--speed SPEED"
+  agreed as "--agreed FILE"
 }
 
 type FileTime = Duration where it >= 0s, "can't be negative"
@@ -133,6 +136,15 @@ fn print_week(options: Week) {
   print(activity.by_week(load(options.log, options.since, local), local))
 }
 
+fn read_agreed(file: cli.File?) -> List<agreed.Line> {
+  agreed.parse(io.read((file else return []).path()))
+}
+
+fn refuse(file: cli.File?, bad: agreed.BadLine) -> u8 {
+  name = file else panic("the line came from a file")
+  io.report(2, "moving-hour: {name}, line {bad.number}: {bad.mistake.message}")
+}
+
 fn print_plan(options: Plan) -> u8 {
   // The plan is made on the terms that were asked for, and from the days that were asked for.
   claim before plan.make(_, _, asked, _) {
@@ -167,14 +179,17 @@ fn print_plan(options: Plan) -> u8 {
     return io.report(2, "moving-hour: {options.windows} has no windows to come")
   }
 
+  lines = read_agreed(options.agreed) catch agreed.BadLine(e) { return refuse(options.agreed, e) }
+  seen = load(options.log, options.since, local)
+  agreement = agreed.resolve(lines, seen) catch e { return refuse(options.agreed, e) }
   terms = Terms {
     copier: Copier { bytes_per_second: options.speed.bytes_per_second, per_file: options.per_file },
     lead: options.lead,
     min_weeks: options.weeks,
     trade_days: options.trade_days,
+    agreed: agreement,
   }
 
-  seen = load(options.log, options.since, local)
   made = plan.make(seen, allowed, terms, local)
   print(evidence.of(made, seen, terms, local))
   if made.moves_everyone() { 0 } else { 3 }

@@ -254,3 +254,100 @@ test "a share on another machine is refused, with a code that says so" with scen
     }
   })
 }
+
+// One Saturday evening of four teams, of which hr and payroll trade.
+fn town_hall() -> Sample {
+  teams: List<Text> = ["hr", "maps", "payroll", "town clerk"]
+  var log = samples.idle(teams, "2026-12-12 20:00", "2026-12-13 00:00")
+  for at, team in teams {
+    log.change("2026-12-12 20:00", "{team}/f20", [600, 1200, 600, 300][at] * 1_000_000)
+    log.change("2026-12-12 22:00", "{team}/f22", [900, 1800, 1200, 600][at] * 1_000_000)
+  }
+
+  log.move("2026-12-12 20:00", "hr/x", "payroll/x")
+  log
+}
+
+const two_saturdays = "2037-02-07 21:00 1h\n2037-02-14 23:00 1h\n"
+
+fn plan_around(
+  lines: Str,
+  log: Sample = town_hall(),
+  outages: Str = two_saturdays,
+  options: Str = "",
+) -> CommandResult {
+  var result = CommandResult {}
+  with_log(log, () => {
+    write_file("windows", outages)
+    write_file("agreed", lines)
+    terms = "--speed 1MB/s --lead 1h --weeks 1 --trade-days 1 --agreed agreed {options}"
+    result = run_command("plan --log log --windows windows {terms}".trim())
+  })
+
+  result
+}
+
+test "an avoid binds the team's group, but not a window that ends as it begins" with scenarios {
+  result = plan_around(
+    "# The pay run\navoid 2037-02-01 2037-02-07 payroll\n\navoid 2037-02-15 2037-02-28 hr\n"
+  )
+  expect result.exit_code == 0
+  expect result.stdout == """
+    Scheduled 4 of 4 teams, copying at 1.0 MB/s.
+    The log runs from Sat 2026-12-12 20:00 UTC to Sun 2026-12-13 00:00 UTC.
+
+    Sat 2037-02-07 21:00 UTC, for 1h: 25m of copying
+      Start the earlier copy no sooner than Sat 2037-02-07 20:00 UTC.
+      Move maps in 20m
+        had it been       left to copy  time  saved in the window
+        Sat 2026-12-12  1 file, 1.2 GB   20m              0 files
+      Move town clerk in 5m
+        had it been         left to copy  time  saved in the window
+        Sat 2026-12-12  1 file, 300.0 MB    5m              0 files
+
+    Sat 2037-02-14 23:00 UTC, for 1h: 35m of copying
+      Start the earlier copy no sooner than Sat 2037-02-14 22:00 UTC.
+      Move hr in 15m, along with payroll
+        had it been         left to copy  time  saved in the window
+        Sat 2026-12-12  1 file, 900.0 MB   15m              0 files
+      Move payroll in 20m, along with hr
+        had it been       left to copy  time  saved in the window
+        Sat 2026-12-12  1 file, 1.2 GB   20m              0 files
+
+    Between hr and payroll: 1 move on 1 day, so they move together
+        Sat 2026-12-12 20:00 UTC  file  hr/x -> payroll/x
+
+    """
+}
+
+test "an avoid doesn't count the lead" with scenarios {
+  outages = "2037-02-07 00:00 1h"
+  var log = samples.idle(["hr"], "2026-12-11 23:00", "2026-12-12 01:00")
+  expect plan_around("avoid 2037-02-06 2037-02-06 hr", log, outages).exit_code == 0
+  expect plan_around("avoid 2037-02-07 2037-02-07 hr", log, outages).exit_code == 3
+}
+
+test "a window is ruled out by the group's earliest line that forbids it" with scenarios {
+  result = plan_around("avoid 2037-02-14 2037-02-14 payroll\navoid 2037-02-01 2037-02-28 hr")
+  expect result.exit_code == 3
+  expect result.stdout.contains("""
+    Not scheduled: hr, payroll, which move together
+      Sat 2037-02-07 21:00 UTC: ruled out by line 2
+      Sat 2037-02-14 23:00 UTC: ruled out by line 1
+    """)
+}
+
+test "a wrong agreed line is refused with its number, and there's no plan" with scenarios {
+  line = each("avoid hr", "avoid 2037-02-08 2037-02-07 hr", "avoid 2037-02-07 2037-02-07 payrol")
+  result = plan_around("# Agreed in January\n{line}\n")
+  expect result.exit_code == 2 and result.stdout == ""
+  expect result.stderr.starts_with("moving-hour: agreed, line 2: ")
+}
+
+test "an empty agreed file changes nothing, and a missing one is a failure" with scenarios {
+  with_log(two_weeks(), () => {
+    expect run_plan("--agreed agreed").exit_code == 1
+    write_file("agreed", "")
+    expect run_plan("--agreed agreed") == run_plan()
+  })
+}

@@ -1,5 +1,6 @@
 // Puts the estimates, the groups and the schedule together.
 import zone { Zone }
+import ./agreed { Agreed }
 import ./estimates { Copier, Estimate, Micros }
 import ./history { History }
 import ./rehearsals { Rehearsal }
@@ -13,6 +14,7 @@ pub data Terms {
   lead: Duration,  // from the start of the earlier copy to the start of the window
   min_weeks: Int,
   trade_days: Int,
+  agreed: Agreed = Agreed {},
 } where lead >= 0s, min_weeks >= 1
 
 // What's known about one window.
@@ -76,14 +78,20 @@ pub fn Outlook.cost_of(self, group: [Size]) -> Cost? {
   total
 }
 
-fn job_for(group: [Size], outlooks: [Outlook]) -> Job {
+fn job_for(group: [Size], outlooks: [Outlook], agreement: Agreed, local: Zone) -> Job {
   claim every window in 0..outlooks.size {
-    (result.cost_in(window) is not none) == outlooks[window].is_known_for(group)
+    (result.cost_in(window) is not none)
+        == (outlooks[window].is_known_for(group)
+          and agreement.allows(group, outlooks[window].window, local))
       and if result.cost_in(window) is some(cost) { cost.time == outlooks[window].time_for(group) }
   }
 
   var costs = List<Cost?>()
-  for outlook in outlooks { costs.push(outlook.cost_of(group)) }
+  for outlook in outlooks {
+    is_allowed = agreement.line_against(group, outlook.window, local) is none
+    costs.push(if is_allowed { outlook.cost_of(group) } else { none })
+  }
+
   Job { team_count: group.size, costs }
 }
 
@@ -132,10 +140,17 @@ pub fn make(seen: History, allowed: [Window], terms: Terms, local: Zone) -> Plan
     }
   }
 
-  // No group is left out while a window that's known for it has room.
+  // No team is booked against an agreed line.
+  claim every booking in result.schedule.bookings {
+    terms.agreed.allows(result.groups[booking.job], allowed[booking.window], local)
+  }
+
+  // No group is left out while a window that's known for it, and that the lines allow, has room.
   claim every job, group in result.groups {
     every window, outlook in result.outlooks {
-      if outlook.is_known_for(group) and not result.schedule.is_booked(job) {
+      if outlook.is_known_for(group)
+          and terms.agreed.allows(group, allowed[window], local)
+          and not result.schedule.is_booked(job) {
         schedule.load(result.schedule.bookings, window) + outlook.time_for(group)
           > allowed[window].length.micros()
       }
@@ -148,7 +163,7 @@ pub fn make(seen: History, allowed: [Window], terms: Terms, local: Zone) -> Plan
   outlooks = allowed.map(window => outlook_for(window, seen, terms, local))
   traded = trades.in_history(seen, local)
   groups = trades.groups(seen.teams.size, traded, terms.trade_days)
-  jobs = groups.map(group => job_for(group, outlooks))
+  jobs = groups.map(group => job_for(group, outlooks, terms.agreed, local))
   capacities = allowed.map(window => Micros(window.length.micros()))
   proposal = search.propose(jobs, capacities)
   Plan {

@@ -1,0 +1,114 @@
+// What's been agreed with the teams, as the user lists it. Teams are named by their positions in
+// the history.
+import time
+import zone { Zone }
+import ./history { History }
+import ./windows { Window }
+import ./wording
+
+// What a line asks of the window that a team moves in.
+pub type Demand = avoid(first: time.Date, last: time.Date)
+
+pub fn Demand.allows(self, window: Window, local: Zone) -> Bool {
+  match self {
+    :avoid(first, last) => {
+      window.end() <= local.start_of_day(first) or local.to_local(window.start).date > last
+    }
+  }
+}
+
+pub type Rule = bind(team: Text, Demand)
+
+pub data Line { number: Int, rule: Rule }
+
+pub table Mistake | message: LogLine {
+  malformed       | "expected avoid DATE DATE TEAM"
+  backward        | "the dates run backward"
+  no_such_team    | "the log has no such team"
+}
+
+pub data BadLine { number: Int, mistake: Mistake }
+
+// Reads a rule from each line, apart from blank ones and those that begin with #.
+pub fn parse(file: [u8]) -> List<Line> {
+  var lines = List<Line>()
+  for index, line in (file.strip_prefix("\u{feff}") else file).split('\n').list() {
+    content = line.trim()
+    if content.is_empty() or content.starts_with("#") { continue }
+    rule = parse_rule(content) catch mistake { fail BadLine { number: index + 1, mistake } }
+    lines.push(Line { number: index + 1, rule })
+  }
+
+  lines
+}
+
+fn parse_rule(line: [u8]) -> Rule {
+  text = line.utf8() else fail Mistake.malformed
+  match text.words().list() {
+    ["avoid", from, to, _, ..] => {
+      first = time.Date.parse(from) else fail Mistake.malformed
+      last = time.Date.parse(to) else fail Mistake.malformed
+      if first > last { fail Mistake.backward }
+      :bind(after_words(text, 3), :avoid(first, last))
+    }
+    else => fail Mistake.malformed
+  }
+}
+
+// The rest of a trimmed line, with the spaces in it as they are.
+fn after_words(line: Str, count: Int) -> Str {
+  var rest = line
+  for word in line.words().list()[..count] { rest = rest[word.size..].trim() }
+  rest
+}
+
+pub data Binding { line: Int, team: Size, demand: Demand }
+
+pub data Agreed {
+  bindings: List<Binding> = [],  // in the file's order
+}
+
+// Finds the teams that the lines are about.
+pub fn resolve(lines: [Line], seen: History) -> Agreed {
+  var agreed = Agreed {}
+  for line in lines {
+    :bind(name, demand) = line.rule
+    teams = teams_called(name, seen)
+    if teams.is_empty() { fail BadLine { number: line.number, mistake: :no_such_team } }
+    for team in teams {
+      agreed.bindings.push(Binding { line: line.number, team, demand })
+    }
+  }
+
+  agreed
+}
+
+// A folder's name may have spaces at its ends, or characters that the plan doesn't print, so
+// several teams can look alike.
+fn teams_called(name: Str, seen: History) -> List<Size> {
+  if seen.position_of(name) is some(team) { return [team] }
+
+  var alike = List<Size>()
+  for at, team in seen.teams {
+    if wording.name(team.name).trim() == name { alike.push(at) }
+  }
+
+  alike
+}
+
+pub spec fn Agreed.allows(self, group: [Size], window: Window, local: Zone) -> Bool {
+  every binding in @bindings {
+    if group.has(binding.team) { binding.demand.allows(window, local) }
+  }
+}
+
+// The earliest line that forbids a window to any of a group's teams.
+pub fn Agreed.line_against(self, group: [Size], window: Window, local: Zone) -> Int? {
+  claim (result is none) == @allows(group, window, local)
+
+  for binding in @bindings {
+    if group.has(binding.team) and not binding.demand.allows(window, local) { return binding.line }
+  }
+
+  none
+}

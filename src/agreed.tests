@@ -1,0 +1,77 @@
+import ./samples { at }
+
+fn date(text: Str) -> time.Date { time.Date.parse(text) else panic("{text} is a date") }
+
+fn zone_of(rule: Str) -> Zone { zone.parse_posix(rule) else panic("a valid rule") }
+
+fn agreed_by(names: [Text], file: Str) -> Agreed { resolve(parse(file), History.new(names)) }
+
+test "blank lines and comments are skipped, and a team is the rest of its line" {
+  file = "\u{feff}# Pay run\r\n\r\n  # again\n avoid\t2037-02-07  2037-02-09  unit  #2 \r\n"
+  expect parse(file)
+    == [Line { number: 4, rule: :bind("unit  #2", :avoid(date("2037-02-07"), date("2037-02-09"))) }]
+}
+
+test "a malformed line is reported with its number" {
+  line = each(
+    "hr",
+    "Avoid 2037-02-07 2037-02-09 hr",
+    "avoid 2037-02-07 2037-02-09",
+    "avoid 2037-02-07 town clerk",
+    "avoid 2037-02-30 2037-03-01 hr",
+  )
+  expect parse("# a comment\n\n{line}") fails BadLine { number: 3, mistake: :malformed }
+}
+
+test "only a comment may have bytes that aren't UTF-8" {
+  expect parse(concat([
+    "# caf",
+    [0xe9],
+    "\navoid 2037-02-07 2037-02-09 caf",
+    [0xe9],
+  ])) fails BadLine { number: 2, mistake: :malformed }
+}
+
+test "an avoid can't run backward, or be for a team that the log doesn't have" {
+  expect parse("avoid 2037-02-08 2037-02-07 hr") fails BadLine { number: 1, mistake: :backward }
+  expect agreed_by(["hr"], "\navoid 2037-02-07 2037-02-07 HR") fails BadLine {
+    number: 2,
+    mistake: :no_such_team,
+  }
+}
+
+test "a team is named as the plan prints it" {
+  names: List<Text> = ["hr", "hr ", " tax ", "a\nb", "a\tb"]
+  (name, teams) = each(("hr", "0"), ("tax", "2"), ("a\u{fffd}b", "3 4"))
+  bound = agreed_by(names, "avoid 2037-02-07 2037-02-07 {name}").bindings
+  expect bound.map(binding => "{binding.team}").join(" ") == teams
+}
+
+test "an avoid covers both of its days, from one local midnight to the other" {
+  weekend = Demand.avoid(date("2037-02-07"), date("2037-02-08"))
+  (start, length, is_allowed) = each(
+    ("2037-02-06 13:00", 2h, true),  // It ends at midnight in Tokyo.
+    ("2037-02-06 13:00", 2h + 1ms, false),
+    ("2037-02-08 14:59", 1h, false),
+    ("2037-02-08 15:00", 1h, true),
+    ("2037-02-01 00:00", 400h, false),
+  )
+  expect weekend.allows(Window { start: at(start), length }, zone_of("JST-9")) == is_allowed
+}
+
+test "an avoid may last until the end of the calendar" {
+  forever = Demand.avoid(date("0000-01-01"), date("9999-12-31"))
+  window = Window { start: at(each("2037-02-07 21:00", "9999-12-31 23:00")), length: 48h }
+  expect not forever.allows(window, Zone.new_utc())
+}
+
+test "an avoid forbids just the windows that have a minute on its day, as the clocks change" {
+  // The second zone's clocks change at midnight.
+  local = zone_of(each("CET-1CEST,M3.5.0,M10.5.0/3", "CST5CDT,M3.5.0/0,M10.5.0/1"))
+  day = date(each("2027-03-28", "2027-10-31"))
+  for half_hour in -48..96 {
+    window = Window { start: day.start_of_day() + 30m * half_hour, length: 90m }
+    days = List.filled_by(90, minute => local.to_local(window.start + 1m * minute).date)
+    expect Demand.avoid(day, day).allows(window, local) == not days.has(day)
+  }
+}
