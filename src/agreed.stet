@@ -3,6 +3,7 @@
 import time
 import zone { Zone }
 import ./history { History }
+import ./schedule { Limit }
 import ./windows { Window }
 import ./wording
 
@@ -17,12 +18,12 @@ pub fn Demand.allows(self, window: Window, local: Zone) -> Bool {
   }
 }
 
-pub type Rule = bind(team: Text, Demand)
+pub type Rule = bind(team: Text, Demand) | limit(Limit)
 
 pub data Line { number: Int, rule: Rule }
 
 pub table Mistake | message: LogLine {
-  malformed       | "expected avoid DATE DATE TEAM"
+  malformed       | "expected avoid DATE DATE TEAM, or limit N with N at least 1"
   backward        | "the dates run backward"
   no_such_team    | "the log has no such team"
 }
@@ -51,6 +52,10 @@ fn parse_rule(line: [u8]) -> Rule {
       if first > last { fail Mistake.backward }
       :bind(after_words(text, 3), :avoid(first, last))
     }
+    ["limit", digits] => {
+      count = digits.bytes.parse_size_clamped() else fail Mistake.malformed
+      :limit(Limit.of(count) else fail Mistake.malformed)
+    }
     else => fail Mistake.malformed
   }
 }
@@ -66,17 +71,22 @@ pub data Binding { line: Int, team: Size, demand: Demand }
 
 pub data Agreed {
   bindings: List<Binding> = [],  // in the file's order
+  limit: Limit? = none,
 }
 
 // Finds the teams that the lines are about.
 pub fn resolve(lines: [Line], seen: History) -> Agreed {
   var agreed = Agreed {}
   for line in lines {
-    :bind(name, demand) = line.rule
-    teams = teams_called(name, seen)
-    if teams.is_empty() { fail BadLine { number: line.number, mistake: :no_such_team } }
-    for team in teams {
-      agreed.bindings.push(Binding { line: line.number, team, demand })
+    match line.rule {
+      :bind(name, demand) => {
+        teams = teams_called(name, seen)
+        if teams.is_empty() { fail BadLine { number: line.number, mistake: :no_such_team } }
+        for team in teams {
+          agreed.bindings.push(Binding { line: line.number, team, demand })
+        }
+      }
+      :limit(limit) => agreed.limit = min(limit, agreed.limit else limit)
     }
   }
 

@@ -19,6 +19,11 @@ test "a malformed line is reported with its number" {
     "avoid 2037-02-07 2037-02-09",
     "avoid 2037-02-07 town clerk",
     "avoid 2037-02-30 2037-03-01 hr",
+    "limit",
+    "limit 0",
+    "limit -1",
+    "limit 1.5",
+    "limit 6 teams",
   )
   expect parse("# a comment\n\n{line}") fails BadLine { number: 3, mistake: :malformed }
 }
@@ -74,4 +79,9 @@ test "an avoid forbids just the windows that have a minute on its day, as the cl
     days = List.filled_by(90, minute => local.to_local(window.start + 1m * minute).date)
     expect Demand.avoid(day, day).allows(window, local) == not days.has(day)
   }
+}
+
+test "the smallest limit applies, and there's no largest" {
+  expect agreed_by([], "").limit is none
+  expect agreed_by([], "limit 3\nlimit 2\nlimit 99999999999999999999").limit == 2
 }

@@ -136,7 +136,12 @@ fn Report.obstacle(self, group: [Size], window: Int) -> Text {
 
   cost = outlook.cost_of(group) else return "unknown"
   room = @plan.schedule.room[window]
-  "needs {wording.time(cost.time)}, which is {wording.time(cost.time - room)} more than is free"
+  if cost.time > room {
+    return "needs {wording.time(cost.time)}, which is {wording.time(cost.time - room)} more than is free"
+  }
+
+  limit = @terms.agreed.limit else panic("nothing else leaves a group out")
+  "over the limit of {limit.with_noun("team", "teams")}"
 }
 
 fn Report.trade(self, trade: Trade) -> Text {

@@ -63,7 +63,7 @@ data Plan {
   lead: Lead = 24h,  // how long before a window the earlier copy starts
   weeks: Count = 2,  // how many weeks must have been watched throughout a window and its lead
   trade_days: Count = 3,  // teams that trade files on this many days move together
-  agreed: cli.File?,  // a line for each thing that's been agreed: avoid DATE DATE TEAM
+  agreed: cli.File?,  // a line for each thing that's been agreed: avoid DATE DATE TEAM, or limit N
 }
 
 Plan is cli.Cli {

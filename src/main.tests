@@ -351,3 +351,43 @@ test "an empty agreed file changes nothing, and a missing one is a failure" with
     expect run_plan("--agreed agreed") == run_plan()
   })
 }
+
+test "no window gets more teams than the smallest limit" with scenarios {
+  result = plan_around("limit 3\nlimit 1\n")
+  expect result.exit_code == 3
+  expect result.stdout == """
+    Scheduled 2 of 4 teams, copying at 1.0 MB/s.
+    The log runs from Sat 2026-12-12 20:00 UTC to Sun 2026-12-13 00:00 UTC.
+
+    Sat 2037-02-07 21:00 UTC, for 1h: 20m of copying
+      Start the earlier copy no sooner than Sat 2037-02-07 20:00 UTC.
+      Move maps in 20m
+        had it been       left to copy  time  saved in the window
+        Sat 2026-12-12  1 file, 1.2 GB   20m              0 files
+
+    Sat 2037-02-14 23:00 UTC, for 1h: 10m of copying
+      Start the earlier copy no sooner than Sat 2037-02-14 22:00 UTC.
+      Move town clerk in 10m
+        had it been         left to copy  time  saved in the window
+        Sat 2026-12-12  1 file, 600.0 MB   10m              0 files
+
+    Not scheduled: hr, payroll, which move together
+      Sat 2037-02-07 21:00 UTC: over the limit of 1 team
+      Sat 2037-02-14 23:00 UTC: over the limit of 1 team
+
+    Between hr and payroll: 1 move on 1 day, so they move together
+        Sat 2026-12-12 20:00 UTC  file  hr/x -> payroll/x
+
+    """
+}
+
+test "a group that's both too slow and over the limit is told what it needs" with scenarios {
+  result = plan_around("limit 2", outages: "2037-02-07 21:00 1h\n2037-02-14 23:00 9m")
+  expect result.stdout.contains("""
+    Not scheduled: maps
+      Sat 2037-02-07 21:00 UTC: over the limit of 2 teams
+      Sat 2037-02-14 23:00 UTC: needs 30m, which is 21m more than is free
+    """)
+  expect plan_around("limit 1", outages: "2037-02-07 21:00 24m").stdout
+    .contains("together\n  Sat 2037-02-07 21:00 UTC: needs 20m, which is 1m more than is free\n")
+}

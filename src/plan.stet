@@ -79,6 +79,7 @@ pub fn Outlook.cost_of(self, group: [Size]) -> Cost? {
 }
 
 fn job_for(group: [Size], outlooks: [Outlook], agreement: Agreed, local: Zone) -> Job {
+  claim result.team_count == group.size
   claim every window in 0..outlooks.size {
     (result.cost_in(window) is not none)
         == (outlooks[window].is_known_for(group)
@@ -111,6 +112,7 @@ pub fn make(seen: History, allowed: [Window], terms: Terms, local: Zone) -> Plan
 
   claim every booking in result.schedule.bookings {
     booking.time == result.outlooks[booking.window].time_for(result.groups[booking.job])
+      and booking.team_count == result.groups[booking.job].size
   }
 
   claim every outlook in result.outlooks {
@@ -145,6 +147,12 @@ pub fn make(seen: History, allowed: [Window], terms: Terms, local: Zone) -> Plan
     terms.agreed.allows(result.groups[booking.job], allowed[booking.window], local)
   }
 
+  claim every window in 0..allowed.size {
+    if terms.agreed.limit is some(most) {
+      schedule.teams_in(result.schedule.bookings, window) <= most
+    }
+  }
+
   // No group is left out while a window that's known for it, and that the lines allow, has room.
   claim every job, group in result.groups {
     every window, outlook in result.outlooks {
@@ -152,7 +160,9 @@ pub fn make(seen: History, allowed: [Window], terms: Terms, local: Zone) -> Plan
           and terms.agreed.allows(group, allowed[window], local)
           and not result.schedule.is_booked(job) {
         schedule.load(result.schedule.bookings, window) + outlook.time_for(group)
-          > allowed[window].length.micros()
+            > allowed[window].length.micros()
+          or (terms.agreed.limit is some(most)
+            and schedule.teams_in(result.schedule.bookings, window) + group.size > most)
       }
     }
   }
@@ -165,12 +175,12 @@ pub fn make(seen: History, allowed: [Window], terms: Terms, local: Zone) -> Plan
   groups = trades.groups(seen.teams.size, traded, terms.trade_days)
   jobs = groups.map(group => job_for(group, outlooks, terms.agreed, local))
   capacities = allowed.map(window => Micros(window.length.micros()))
-  proposal = search.propose(jobs, capacities)
+  proposal = search.propose(jobs, capacities, limit: terms.agreed.limit)
   Plan {
     outlooks,
     trades: traded,
     groups,
-    schedule: schedule.book(jobs, capacities, proposal.slots),
+    schedule: schedule.book(jobs, capacities, proposal.slots, terms.agreed.limit),
     is_best: proposal.is_best,
   }
 }

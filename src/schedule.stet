@@ -9,25 +9,38 @@ pub data Job { team_count: Size, costs: List<Cost?> }
 
 pub fn Job.cost_in(self, window: Int) -> Cost? { try @costs.get(window) }
 
+// The most teams that one window may have.
+pub type Limit = Int where it >= 1
+
 pub data Slot { job: Size, window: Size }
 
-pub data Booking { job: Size, window: Size, time: Micros }
+pub data Booking { job: Size, window: Size, time: Micros, team_count: Size }
 
 pub spec fn load(bookings: [Booking], window: Int) -> Int {
   bookings.sum(booking => if booking.window == window { booking.time } else { 0 })
 }
 
+pub spec fn teams_in(bookings: [Booking], window: Int) -> Int {
+  bookings.sum(booking => if booking.window == window { booking.team_count } else { 0 })
+}
+
 pub type Schedule {
   pub readonly capacities: List<Micros>,
+  pub readonly limit: Limit?,
   pub readonly bookings: List<Booking> = [],
   pub readonly room: List<Micros>,
+  team_counts: List<Int>,  // in each window
 }
-  claim @room.size == @capacities.size
+  claim @room.size == @capacities.size and @team_counts.size == @capacities.size
+  claim every window in 0..@room.size { @team_counts[window] == teams_in(@bookings, window) }
   claim every window in 0..@room.size {
     @room[window] == @capacities[window] - load(@bookings, window)
   }
   // No window is given more than it can hold, and no job is booked twice.
   claim every window in 0..@room.size { load(@bookings, window) <= @capacities[window] }
+  claim every window in 0..@room.size {
+    if @limit is some(most) { teams_in(@bookings, window) <= most }
+  }
   claim every i in 0..@bookings.size {
     every j in 0..i { @bookings[i].job != @bookings[j].job }
   }
@@ -35,7 +48,10 @@ pub type Schedule {
 pub fn Schedule.is_booked(self, job: Int) -> Bool { @bookings.any(booking => booking.job == job) }
 
 fn Schedule.has_room(self, job: Job, window: Int) -> Bool {
-  job.cost_in(window) is some(cost) and @room.get(window) is some(left) and cost.time <= left
+  job.cost_in(window) is some(cost)
+    and @room.get(window) is some(left)
+    and cost.time <= left
+    and (if @limit is some(most) { @team_counts[window] + job.team_count <= most } else { true })
 }
 
 // Whether a booking is for a window that the job may use, and for all the time it needs there.
@@ -44,6 +60,7 @@ pub spec fn is_honest(booking: Booking, jobs: [Job], window_count: Int) -> Bool 
     and booking.window < window_count
     and jobs[booking.job].cost_in(booking.window) is some(cost)
     and booking.time == cost.time
+    and booking.team_count == jobs[booking.job].team_count
 }
 
 fn Schedule.try_to_book(edit self, jobs: [Job], slot: Slot) {
@@ -52,11 +69,12 @@ fn Schedule.try_to_book(edit self, jobs: [Job], slot: Slot) {
 
   time = (job.cost_in(slot.window) else panic("it has room there")).time
   @room[slot.window] -= time
-  @bookings.push(Booking { job: slot.job, window: slot.window, time })
+  @team_counts[slot.window] += job.team_count
+  @bookings.push(Booking { job: slot.job, window: slot.window, time, team_count: job.team_count })
 }
 
-pub fn book(jobs: [Job], capacities: [Micros], proposal: [Slot]) -> Schedule {
-  claim result.capacities == capacities
+pub fn book(jobs: [Job], capacities: [Micros], proposal: [Slot], limit: Limit? = none) -> Schedule {
+  claim result.capacities == capacities and result.limit == limit
   claim every booking in result.bookings { is_honest(booking, jobs, capacities.size) }
 
   // A job is only left out if none of its windows has room.
@@ -66,7 +84,13 @@ pub fn book(jobs: [Job], capacities: [Micros], proposal: [Slot]) -> Schedule {
     }
   }
 
-  var schedule = Schedule { capacities, room: capacities }
+  var schedule = Schedule {
+    capacities,
+    limit,
+    room: capacities,
+    team_counts: List.filled(capacities.size, 0),
+  }
+
   for slot in proposal { schedule.try_to_book(jobs, slot) }
   for job in 0..jobs.size {
     for window in 0..capacities.size { schedule.try_to_book(jobs, Slot { job, window }) }

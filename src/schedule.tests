@@ -20,3 +20,10 @@ test "a proposal can't overfill a window, use an unknown one, or book a job twic
 
   expect slots(book(jobs, [10, 10], proposal)) == [(0, 0), (1, 1)]
 }
+
+test "a proposal can't go over the limit, which counts each of a job's teams" {
+  jobs = [Job { ..job_taking([0, 0]), team_count: 2 }, job_taking([0, 0]), job_taking([0, 0])]
+  proposal = List.filled_by(3, job => Slot { job, window: 0 })
+  expect slots(book(jobs, [10, 10], proposal, limit: 3)) == [(0, 0), (1, 0), (2, 1)]
+  expect slots(book(jobs, [10, 10], proposal, limit: 1)) == [(1, 0), (2, 1)]
+}

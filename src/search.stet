@@ -1,7 +1,7 @@
 // Looks for the best way to fit jobs into windows. That's as hard as bin packing, so it searches by
 // branch and bound, and settles for the best that it has found when its steps run out.
 import ./estimates { Micros }
-import ./schedule { Job, Slot }
+import ./schedule { Job, Limit, Slot }
 
 // About a second's work.
 pub const usual_steps = 20_000_000
@@ -23,12 +23,14 @@ fn Penalty.plus(self, other: Penalty) -> Penalty {
 data Choice { window: Size?, penalty: Penalty }
 
 // A job's choices, best first. The last is to leave it out.
-data Decision { job: Size, choices: List<Choice> }
+data Decision { job: Size, team_count: Size, choices: List<Choice> }
 
-fn decision_for(job: Size, details: Job, capacities: [Micros]) -> Decision {
+fn decision_for(job: Size, details: Job, capacities: [Micros], seats: Int) -> Decision {
   var choices = List<Choice>()
   for window, capacity in capacities {
-    if details.cost_in(window) is some(cost) and cost.time <= capacity {
+    if details.cost_in(window) is some(cost)
+        and cost.time <= capacity
+        and details.team_count <= seats {
       penalty = Penalty { interrupted: cost.interrupted, time: cost.time }
       choices.push(Choice { window, penalty })
     }
@@ -36,11 +38,12 @@ fn decision_for(job: Size, details: Job, capacities: [Micros]) -> Decision {
 
   choices.sort_by(choice => choice.penalty)
   choices.push(Choice { window: none, penalty: Penalty { teams_left_out: details.team_count } })
-  Decision { job, choices }
+  Decision { job, team_count: details.team_count, choices }
 }
 
 type Search {
   room: List<Micros>,
+  seats: List<Int>,  // how many more teams each window may have
   steps_left: Int = 0,
   chosen: List<Slot> = [],
   best: List<Slot> = [],
@@ -62,12 +65,14 @@ fn Search.explore(edit self, decisions: [Decision], least: [Penalty], so_far: Pe
     }
 
     if choice.window is some(window) {
-      if choice.penalty.time > @room[window] { continue }
+      if choice.penalty.time > @room[window] or decision.team_count > @seats[window] { continue }
       @room[window] -= choice.penalty.time
+      @seats[window] -= decision.team_count
       @chosen.push(Slot { job: decision.job, window })
       @explore(decisions[1..], least[1..], penalty)
       _ = @chosen.pop()
       @room[window] += choice.penalty.time
+      @seats[window] += decision.team_count
     } else {
       @explore(decisions[1..], least[1..], penalty)
     }
@@ -89,12 +94,23 @@ fn Search.run(edit self, decisions: [Decision], steps: Int) -> Bool {
 pub data Proposal { slots: List<Slot>, is_best: Bool }
 
 // Moves as many teams as it can, and then interrupts the least work, and then copies the least.
-pub fn propose(jobs: [Job], capacities: [Micros], steps: Int = usual_steps) -> Proposal {
-  var decisions = List.filled_by(jobs.size, job => decision_for(job, jobs[job], capacities))
-  var search = Search { room: capacities }
+pub fn propose(
+  jobs: [Job],
+  capacities: [Micros],
+  steps: Int = usual_steps,
+  limit: Limit? = none,
+) -> Proposal {
+  seats: Int = limit else jobs.sum(job => job.team_count)
+  var decisions = List.filled_by(jobs.size, job => decision_for(job, jobs[job], capacities, seats))
+  var search = Search { room: capacities, seats: List.filled(capacities.size, seats) }
 
-  // Placing the awkward jobs first packs best, if there's room for all.
-  decisions.sort_by(decision => (decision.choices.size, -decision.choices[0].penalty.time))
+  // Placing the awkward jobs first packs best, if there's room for all. Under a limit, a large
+  // group is awkward.
+  decisions.sort_by(decision => {
+    bulk = if limit is none { 0 } else { decision.team_count }
+    (-bulk, decision.choices.size, -decision.choices[0].penalty.time)
+  })
+
   if search.run(decisions, steps / 2) { return Proposal { slots: search.best, is_best: true } }
 
   // If there isn't, placing the quick ones first moves the most teams.

@@ -22,13 +22,29 @@ test "with too few steps it says so, and still moves the quick jobs" {
   expect proposal.slots.size == 40 and not proposal.is_best
 }
 
+test "with too few steps, single teams don't scatter over the seats that a group needs" {
+  group = Job { ..anywhere(1, 10), team_count: 3 }
+  singles = List.filled_by(27, i => Job {
+    team_count: 1,
+    costs: List.filled_by(10, window => some(Cost { time: if window == i % 10 { 2 } else { 3 } })),
+  })
+
+  expect propose(singles + [group], List.filled(10, 99), steps: 2000, limit: 3).slots.size == 28
+}
+
 type Small = Int where 0 <= it <= 9
 data SmallJob { is_pair: Bool, costs: [(Small, Small)?; 3] }
+type SmallLimit = Int where 1 <= it <= 4
 type SmallJobs = List<SmallJob> where it.size <= 5
 
 // Scores a window for each job, where 3 means none. Returns none if that's not allowed.
-fn score(jobs: [SmallJob], capacities: [Small], windows: [Int]) -> (Int, Int, Int)? {
-  var used = [0, 0, 0], left_out = 0, interrupted = 0
+fn score(
+  jobs: [SmallJob],
+  capacities: [Small],
+  limit: SmallLimit?,
+  windows: [Int],
+) -> (Int, Int, Int)? {
+  var used = [0, 0, 0], teams = [0, 0, 0], left_out = 0, interrupted = 0
   for at, job in jobs {
     if windows[at] == 3 {
       left_out += if job.is_pair { 2 } else { 1 }
@@ -39,29 +55,36 @@ fn score(jobs: [SmallJob], capacities: [Small], windows: [Int]) -> (Int, Int, In
     used[windows[at]] += time
     interrupted += files
     if used[windows[at]] > capacities[windows[at]] { return none }
+    teams[windows[at]] += if job.is_pair { 2 } else { 1 }
+    if limit is some(most) and teams[windows[at]] > most { return none }
   }
 
   (left_out, interrupted, used.sum())
 }
 
-test "it's as good as trying every schedule" (small: SmallJobs, capacities: [Small; 3], few: u8?) {
+test "it's as good as trying every schedule" (
+  small: SmallJobs,
+  capacities: [Small; 3],
+  limit: SmallLimit?,
+  few: u8?,
+) {
   jobs = small.map(job => Job {
     team_count: if job.is_pair { 2 } else { 1 },
     costs: job.costs.map(cost => cost.map(((time, interrupted)) => Cost { time, interrupted })),
   })
 
   steps = if few is some(count) { Int(count) } else { usual_steps }
-  proposal = propose(jobs, capacities.map(time => Micros(time)), steps)
+  proposal = propose(jobs, capacities.map(time => Micros(time)), steps, limit)
   var windows = List.filled(small.size, 3)
   for slot in proposal.slots { windows[slot.job] = slot.window }
 
-  found = score(small, capacities, windows) else panic("the proposal isn't allowed")
+  found = score(small, capacities, limit, windows) else panic("the proposal isn't allowed")
 
   // With only a few steps it may give up, but then it has to say so.
   if few is not none and not proposal.is_best { return }
   expect proposal.is_best
   for code in 0..4.pow(small.size) {
     other = List.filled_by(small.size, at => code / 4.pow(at) % 4)
-    if score(small, capacities, other) is some(rival) { expect found <= rival }
+    if score(small, capacities, limit, other) is some(rival) { expect found <= rival }
   }
 }
