@@ -1,17 +1,18 @@
 // What's been agreed with the teams, as the user lists it. Teams are named by their positions in
 // the history.
 import time
-import zone { Zone }
+import zone { LocalTime, Zone }
 import ./history { History }
 import ./schedule { Limit }
 import ./windows { Window }
 import ./wording
 
 // What a line asks of the window that a team moves in.
-pub type Demand = avoid(first: time.Date, last: time.Date)
+pub type Demand = keep(opens: LocalTime) | avoid(first: time.Date, last: time.Date)
 
 pub fn Demand.allows(self, window: Window, local: Zone) -> Bool {
   match self {
+    :keep(opens) => local.to_local(window.start) == opens
     :avoid(first, last) => {
       window.end() <= local.start_of_day(first) or local.to_local(window.start).date > last
     }
@@ -23,9 +24,10 @@ pub type Rule = bind(team: Text, Demand) | limit(Limit)
 pub data Line { number: Int, rule: Rule }
 
 pub table Mistake | message: LogLine {
-  malformed       | "expected avoid DATE DATE TEAM, or limit N with N at least 1"
+  malformed       | "expected keep DATE TIME TEAM, avoid DATE DATE TEAM, or limit N with N at least 1"
   backward        | "the dates run backward"
   no_such_team    | "the log has no such team"
+  no_such_window  | "no listed window that's still to come opens then"
 }
 
 pub data BadLine { number: Int, mistake: Mistake }
@@ -46,6 +48,11 @@ pub fn parse(file: [u8]) -> List<Line> {
 fn parse_rule(line: [u8]) -> Rule {
   text = line.utf8() else fail Mistake.malformed
   match text.words().list() {
+    ["keep", day, time_of_day, _, ..] => {
+      date = time.Date.parse(day) else fail Mistake.malformed
+      clock_time = time.TimeOfDay.parse(time_of_day) else fail Mistake.malformed
+      :bind(after_words(text, 3), :keep(LocalTime { date, time: clock_time }))
+    }
     ["avoid", from, to, _, ..] => {
       first = time.Date.parse(from) else fail Mistake.malformed
       last = time.Date.parse(to) else fail Mistake.malformed
@@ -74,14 +81,18 @@ pub data Agreed {
   limit: Limit? = none,
 }
 
-// Finds the teams that the lines are about.
-pub fn resolve(lines: [Line], seen: History) -> Agreed {
+// Finds the teams that the lines are about, and checks each keep against the windows to come.
+pub fn resolve(lines: [Line], seen: History, to_come: [Window], local: Zone) -> Agreed {
   var agreed = Agreed {}
   for line in lines {
     match line.rule {
       :bind(name, demand) => {
         teams = teams_called(name, seen)
         if teams.is_empty() { fail BadLine { number: line.number, mistake: :no_such_team } }
+        if demand is :keep(_) and not to_come.any(window => demand.allows(window, local)) {
+          fail BadLine { number: line.number, mistake: :no_such_window }
+        }
+
         for team in teams {
           agreed.bindings.push(Binding { line: line.number, team, demand })
         }
@@ -104,6 +115,10 @@ fn teams_called(name: Str, seen: History) -> List<Size> {
   }
 
   alike
+}
+
+pub fn Agreed.is_kept(self, team: Size) -> Bool {
+  @bindings.any(binding => binding.team == team and binding.demand is :keep(_))
 }
 
 pub spec fn Agreed.allows(self, group: [Size], window: Window, local: Zone) -> Bool {

@@ -4,7 +4,11 @@ fn date(text: Str) -> time.Date { time.Date.parse(text) else panic("{text} is a 
 
 fn zone_of(rule: Str) -> Zone { zone.parse_posix(rule) else panic("a valid rule") }
 
-fn agreed_by(names: [Text], file: Str) -> Agreed { resolve(parse(file), History.new(names)) }
+// The only window opens at 21:00 on 7 February in Tokyo.
+fn agreed_by(names: [Text], file: Str) -> Agreed {
+  to_come = [Window { start: at("2037-02-07 12:00"), length: 2h }]
+  resolve(parse(file), History.new(names), to_come, zone_of("JST-9"))
+}
 
 test "blank lines and comments are skipped, and a team is the rest of its line" {
   file = "\u{feff}# Pay run\r\n\r\n  # again\n avoid\t2037-02-07  2037-02-09  unit  #2 \r\n"
@@ -19,6 +23,10 @@ test "a malformed line is reported with its number" {
     "avoid 2037-02-07 2037-02-09",
     "avoid 2037-02-07 town clerk",
     "avoid 2037-02-30 2037-03-01 hr",
+    "keep 2037-02-07 21:00",
+    "keep 2037-02-07 town clerk",
+    "keep 2037-02-07 25:00 hr",
+    "keep Saturday 21:00 hr",
     "limit",
     "limit 0",
     "limit -1",
@@ -84,4 +92,16 @@ test "an avoid forbids just the windows that have a minute on its day, as the cl
 test "the smallest limit applies, and there's no largest" {
   expect agreed_by([], "").limit is none
   expect agreed_by([], "limit 3\nlimit 2\nlimit 99999999999999999999").limit == 2
+}
+
+test "a keep names a team of the log, and the local time at which a window opens" {
+  agreed = agreed_by(["hr", "tax"], "keep 2037-02-07 21:00 tax\navoid 2037-03-01 2037-03-01 hr")
+  expect agreed.is_kept(1) and not agreed.is_kept(0)
+  expect agreed_by(["hr"], "keep 2037-02-07 21:00 tax") fails BadLine {
+    number: 1,
+    mistake: :no_such_team,
+  }
+
+  when = each("2037-02-07 12:00", "2037-02-07 21:01", "2037-02-07 21:00:01", "2037-02-14 21:00")
+  expect agreed_by(["hr"], "keep {when} hr") fails BadLine { number: 1, mistake: :no_such_window }
 }

@@ -73,9 +73,10 @@ fn Report.team(self, estimate: Estimate, team: Size, group: [Size]) -> Text {
   :known(weeks, worst) = estimate else panic("a team is only booked where it's known")
   partners = group.filter(other => other != team)
   company = if partners.is_empty() { "" } else { ", along with {@names(partners)}" }
+  promise = if @terms.agreed.is_kept(team) { ", as agreed" } else { "" }
   heading: List<Text> = ["had it been", "left to copy", "time", "saved in the window"]
   rows = [heading] + weeks.map(week => @week(week))
-  "  Move {@names([team])} in {wording.time(worst.time)}{company}\n"
+  "  Move {@names([team])} in {wording.time(worst.time)}{company}{promise}\n"
     + indented(unicode.format_table(rows, [:left, :right, :right, :right]))
 }
 

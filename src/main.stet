@@ -63,7 +63,7 @@ data Plan {
   lead: Lead = 24h,  // how long before a window the earlier copy starts
   weeks: Count = 2,  // how many weeks must have been watched throughout a window and its lead
   trade_days: Count = 3,  // teams that trade files on this many days move together
-  agreed: cli.File?,  // a line for each thing that's been agreed: avoid DATE DATE TEAM, or limit N
+  agreed: cli.File?,  // a line for each thing that's been agreed: keep, avoid or limit
 }
 
 Plan is cli.Cli {
@@ -181,7 +181,10 @@ fn print_plan(options: Plan) -> u8 {
 
   lines = read_agreed(options.agreed) catch agreed.BadLine(e) { return refuse(options.agreed, e) }
   seen = load(options.log, options.since, local)
-  agreement = agreed.resolve(lines, seen) catch e { return refuse(options.agreed, e) }
+  agreement = agreed.resolve(lines, seen, allowed, local) catch e {
+    return refuse(options.agreed, e)
+  }
+
   terms = Terms {
     copier: Copier { bytes_per_second: options.speed.bytes_per_second, per_file: options.per_file },
     lead: options.lead,

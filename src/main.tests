@@ -338,8 +338,13 @@ test "a window is ruled out by the group's earliest line that forbids it" with s
 }
 
 test "a wrong agreed line is refused with its number, and there's no plan" with scenarios {
-  line = each("avoid hr", "avoid 2037-02-08 2037-02-07 hr", "avoid 2037-02-07 2037-02-07 payrol")
-  result = plan_around("# Agreed in January\n{line}\n")
+  line = each(
+    "avoid hr",
+    "avoid 2037-02-08 2037-02-07 hr",
+    "avoid 2037-02-07 2037-02-07 payrol",
+    "keep 2037-02-07 21:00 payrol",
+  )
+  result = plan_around("limit 2\n{line}\n")
   expect result.exit_code == 2 and result.stdout == ""
   expect result.stderr.starts_with("moving-hour: agreed, line 2: ")
 }
@@ -390,4 +395,92 @@ test "a group that's both too slow and over the limit is told what it needs" wit
     """)
   expect plan_around("limit 1", outages: "2037-02-07 21:00 24m").stdout
     .contains("together\n  Sat 2037-02-07 21:00 UTC: needs 20m, which is 1m more than is free\n")
+}
+
+test "a kept team is placed first, though more teams could move without it" with scenarios {
+  result = plan_around("keep 2037-02-07 21:00 maps\n", outages: "2037-02-07 21:00 25m\n")
+  expect result.exit_code == 3
+  expect result.stdout == """
+    Scheduled 2 of 4 teams, copying at 1.0 MB/s.
+    The log runs from Sat 2026-12-12 20:00 UTC to Sun 2026-12-13 00:00 UTC.
+
+    Sat 2037-02-07 21:00 UTC, for 25m: 25m of copying
+      Start the earlier copy no sooner than Sat 2037-02-07 20:00 UTC.
+      Move maps in 20m, as agreed
+        had it been       left to copy  time  saved in the window
+        Sat 2026-12-12  1 file, 1.2 GB   20m              0 files
+      Move town clerk in 5m
+        had it been         left to copy  time  saved in the window
+        Sat 2026-12-12  1 file, 300.0 MB    5m              0 files
+
+    Not scheduled: hr, payroll, which move together
+      Sat 2037-02-07 21:00 UTC: needs 20m, which is 20m more than is free
+
+    Between hr and payroll: 1 move on 1 day, so they move together
+        Sat 2026-12-12 20:00 UTC  file  hr/x -> payroll/x
+
+    """
+}
+
+test "a keep can't use an unknown window, and lines that clash leave a group out" with scenarios {
+  var log = town_hall()
+  log.overflow("2026-12-12 23:00")
+  result = plan_around(
+    "keep 2037-02-14 23:00 maps\nkeep 2037-02-07 21:00 hr\navoid 2037-02-07 2037-02-14 payroll\n",
+    log,
+  )
+  expect result.exit_code == 3
+  expect result.stdout == """
+    Scheduled 1 of 4 teams, copying at 1.0 MB/s.
+    The log runs from Sat 2026-12-12 20:00 UTC to Sun 2026-12-13 00:00 UTC.
+
+    Sat 2037-02-07 21:00 UTC, for 1h: 5m of copying
+      Start the earlier copy no sooner than Sat 2037-02-07 20:00 UTC.
+      Move town clerk in 5m
+        had it been         left to copy  time  saved in the window
+        Sat 2026-12-12  1 file, 300.0 MB    5m              0 files
+
+    Sat 2037-02-14 23:00 UTC, for 1h: not used
+      Unknown for every team: events were lost in the hour from Sat 2026-12-12 23:00 UTC, as the kernel's queue overflowed.
+
+    Not scheduled: hr, payroll, which move together
+      Sat 2037-02-07 21:00 UTC: ruled out by line 3
+      Sat 2037-02-14 23:00 UTC: ruled out by line 2
+
+    Not scheduled: maps
+      Sat 2037-02-07 21:00 UTC: ruled out by line 1
+      Sat 2037-02-14 23:00 UTC: unknown
+
+    Between hr and payroll: 1 move on 1 day, so they move together
+        Sat 2026-12-12 20:00 UTC  file  hr/x -> payroll/x
+
+    """
+}
+
+test "a keep binds the team's partners, but only its own move is as agreed" with scenarios {
+  report = plan_around("keep 2037-02-14 23:00 payroll").stdout
+  expect report.contains("  Move hr in 15m, along with payroll\n")
+  expect report.contains("  Move payroll in 20m, along with hr, as agreed\n")
+}
+
+test "a team that's kept twice counts once, and its partner doesn't count" with scenarios {
+  lines = ["hr", "hr", "hr", "maps", "town clerk"].map(team => "keep 2037-02-07 21:00 {team}\n")
+  result = plan_around(lines.join(""), outages: "2037-02-07 21:00 25m")
+  expect result.stdout.contains("Move town clerk in 5m, as agreed\n")
+
+  // With the town clerk, either maps or hr makes two kept teams, and hr brings payroll.
+  expect result.stdout.contains("Not scheduled: maps\n")
+  expect plan_around("limit 2\n" + lines.join(""), outages: "2037-02-07 21:00 25m").stdout
+    .contains("Not scheduled: hr, payroll")
+}
+
+test "a keep for a window that has passed is refused" with scenarios {
+  result = plan_around(
+    "# Announced in December\n\nkeep 2026-12-19 21:00 maps\n",
+    outages: "2026-12-19 21:00 1h\n{two_saturdays}",
+  )
+  expect result.exit_code == 2 and result.stdout == ""
+  expect result.stderr.contains(
+    "agreed, line 3: no listed window that's still to come opens then\n"
+  )
 }

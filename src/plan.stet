@@ -93,7 +93,7 @@ fn job_for(group: [Size], outlooks: [Outlook], agreement: Agreed, local: Zone) -
     costs.push(if is_allowed { outlook.cost_of(group) } else { none })
   }
 
-  Job { team_count: group.size, costs }
+  Job { team_count: group.size, costs, kept_count: group.count(team => agreement.is_kept(team)) }
 }
 
 pub fn make(seen: History, allowed: [Window], terms: Terms, local: Zone) -> Plan {

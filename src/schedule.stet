@@ -5,7 +5,11 @@ import ./estimates { Micros }
 pub data Cost { time: Micros, interrupted: Size = 0 }
 
 // Some teams that move together, and their cost in each window that may be recommended for them.
-pub data Job { team_count: Size, costs: List<Cost?> }
+pub data Job {
+  team_count: Size,
+  costs: List<Cost?>,
+  kept_count: Size = 0,  // of its teams that have a keep, which leaves it one window at most
+}
 
 pub fn Job.cost_in(self, window: Int) -> Cost? { try @costs.get(window) }
 
@@ -63,14 +67,23 @@ pub spec fn is_honest(booking: Booking, jobs: [Job], window_count: Int) -> Bool 
     and booking.team_count == jobs[booking.job].team_count
 }
 
-fn Schedule.try_to_book(edit self, jobs: [Job], slot: Slot) {
+fn Schedule.try_to_book(edit self, jobs: [Job], slot: Slot, only_kept: Bool) {
   job = jobs.get(slot.job) else return
+  if only_kept and job.kept_count == 0 { return }
   if not @has_room(job, slot.window) or @is_booked(slot.job) { return }
 
   time = (job.cost_in(slot.window) else panic("it has room there")).time
   @room[slot.window] -= time
   @team_counts[slot.window] += job.team_count
   @bookings.push(Booking { job: slot.job, window: slot.window, time, team_count: job.team_count })
+}
+
+// Books the proposal, and then whatever else fits.
+fn Schedule.fill(edit self, jobs: [Job], proposal: [Slot], only_kept: Bool) {
+  for slot in proposal { @try_to_book(jobs, slot, only_kept) }
+  for job in 0..jobs.size {
+    for window in 0..@capacities.size { @try_to_book(jobs, Slot { job, window }, only_kept) }
+  }
 }
 
 pub fn book(jobs: [Job], capacities: [Micros], proposal: [Slot], limit: Limit? = none) -> Schedule {
@@ -91,10 +104,7 @@ pub fn book(jobs: [Job], capacities: [Micros], proposal: [Slot], limit: Limit? =
     team_counts: List.filled(capacities.size, 0),
   }
 
-  for slot in proposal { schedule.try_to_book(jobs, slot) }
-  for job in 0..jobs.size {
-    for window in 0..capacities.size { schedule.try_to_book(jobs, Slot { job, window }) }
-  }
-
+  schedule.fill(jobs, proposal, only_kept: true)
+  schedule.fill(jobs, proposal, only_kept: false)
   schedule
 }

@@ -27,3 +27,10 @@ test "a proposal can't go over the limit, which counts each of a job's teams" {
   expect slots(book(jobs, [10, 10], proposal, limit: 3)) == [(0, 0), (1, 0), (2, 1)]
   expect slots(book(jobs, [10, 10], proposal, limit: 1)) == [(1, 0), (2, 1)]
 }
+
+test "a proposal can't give a kept job's time or seat to another" {
+  jobs = [job_taking([6]), Job { ..job_taking([6]), kept_count: 1 }]
+  proposal = [Slot { job: 0, window: 0 }]
+  expect slots(book(jobs, [10], proposal)) == [(1, 0)]
+  expect slots(book(jobs, [99], proposal, limit: 1)) == [(1, 0)]
+}

@@ -32,10 +32,31 @@ test "with too few steps, single teams don't scatter over the seats that a group
   expect propose(singles + [group], List.filled(10, 99), steps: 2000, limit: 3).slots.size == 28
 }
 
+test "with no steps to spare, it still places the most kept teams" {
+  // Neither the slowest first nor the quickest first would take the two pairs.
+  kept: List<Job> = [(9, 1), (1, 1), (5, 2), (5, 2)].map(((time, teams)) => {
+    Job { ..anywhere(Micros(time), 1), team_count: Size(teams), kept_count: Size(teams) }
+  })
+
+  proposal = propose(kept + List.filled(30, anywhere(1, 1)), [10], steps: 0)
+  expect proposal.slots.map(slot => slot.job) == [2, 3]
+}
+
 type Small = Int where 0 <= it <= 9
-data SmallJob { is_pair: Bool, costs: [(Small, Small)?; 3] }
+type SmallWindow = Int where 0 <= it <= 2
+data SmallKeep { window: SmallWindow, is_for_all: Bool }
+data SmallJob { is_pair: Bool, costs: [(Small, Small)?; 3], keep: SmallKeep? }
 type SmallLimit = Int where 1 <= it <= 4
 type SmallJobs = List<SmallJob> where it.size <= 5
+
+fn SmallJob.kept_count(self) -> Size {
+  keep = @keep else return 0
+  if @is_pair and keep.is_for_all { 2 } else { 1 }
+}
+
+fn SmallJob.cost_in(self, window: Int) -> (Small, Small)? {
+  if @keep is some(keep) and keep.window != window { none } else { @costs[window] }
+}
 
 // Scores a window for each job, where 3 means none. Returns none if that's not allowed.
 fn score(
@@ -43,15 +64,16 @@ fn score(
   capacities: [Small],
   limit: SmallLimit?,
   windows: [Int],
-) -> (Int, Int, Int)? {
-  var used = [0, 0, 0], teams = [0, 0, 0], left_out = 0, interrupted = 0
+) -> (Int, Int, Int, Int)? {
+  var used = [0, 0, 0], teams = [0, 0, 0], kept_out = 0, left_out = 0, interrupted = 0
   for at, job in jobs {
     if windows[at] == 3 {
+      kept_out += job.kept_count()
       left_out += if job.is_pair { 2 } else { 1 }
       continue
     }
 
-    (time, files) = try job.costs[windows[at]]
+    (time, files) = try job.cost_in(windows[at])
     used[windows[at]] += time
     interrupted += files
     if used[windows[at]] > capacities[windows[at]] { return none }
@@ -59,7 +81,7 @@ fn score(
     if limit is some(most) and teams[windows[at]] > most { return none }
   }
 
-  (left_out, interrupted, used.sum())
+  (kept_out, left_out, interrupted, used.sum())
 }
 
 test "it's as good as trying every schedule" (
@@ -70,7 +92,9 @@ test "it's as good as trying every schedule" (
 ) {
   jobs = small.map(job => Job {
     team_count: if job.is_pair { 2 } else { 1 },
-    costs: job.costs.map(cost => cost.map(((time, interrupted)) => Cost { time, interrupted })),
+    costs: List.filled_by(3, window => job.cost_in(window)
+      .map(((time, interrupted)) => Cost { time, interrupted })),
+    kept_count: job.kept_count(),
   })
 
   steps = if few is some(count) { Int(count) } else { usual_steps }
@@ -80,11 +104,12 @@ test "it's as good as trying every schedule" (
 
   found = score(small, capacities, limit, windows) else panic("the proposal isn't allowed")
 
-  // With only a few steps it may give up, but then it has to say so.
-  if few is not none and not proposal.is_best { return }
-  expect proposal.is_best
+  // With only a few steps it may give up, but then it has to say so, and place the most kept teams.
+  expect few is not none or proposal.is_best
   for code in 0..4.pow(small.size) {
     other = List.filled_by(small.size, at => code / 4.pow(at) % 4)
-    if score(small, capacities, limit, other) is some(rival) { expect found <= rival }
+    if score(small, capacities, limit, other) is some(rival) {
+      expect if proposal.is_best { found <= rival } else { found.0 <= rival.0 }
+    }
   }
 }
