@@ -19,12 +19,12 @@ pub fn Demand.allows(self, window: Window, local: Zone) -> Bool {
   }
 }
 
-pub type Rule = bind(team: Text, Demand) | limit(Limit)
+pub type Rule = bind(team: Text, Demand) | limit(Limit) | moved(team: Text)
 
 pub data Line { number: Int, rule: Rule }
 
 pub table Mistake | message: LogLine {
-  malformed       | "expected keep DATE TIME TEAM, avoid DATE DATE TEAM, or limit N with N at least 1"
+  malformed       | "expected keep DATE TIME TEAM, avoid DATE DATE TEAM, limit N (1 or more) or moved TEAM"
   backward        | "the dates run backward"
   no_such_team    | "the log has no such team"
   no_such_window  | "no listed window that's still to come opens then"
@@ -63,6 +63,7 @@ fn parse_rule(line: [u8]) -> Rule {
       count = digits.bytes.parse_size_clamped() else fail Mistake.malformed
       :limit(Limit.of(count) else fail Mistake.malformed)
     }
+    ["moved", _, ..] => :moved(after_words(text, 1))
     else => fail Mistake.malformed
   }
 }
@@ -79,16 +80,28 @@ pub data Binding { line: Int, team: Size, demand: Demand }
 pub data Agreed {
   bindings: List<Binding> = [],  // in the file's order
   limit: Limit? = none,
+  moved: List<Size> = [],
+  moved_names: Set<Text> = Set(),  // in the file's order, with those whose folders have gone
 }
 
 // Finds the teams that the lines are about, and checks each keep against the windows to come.
 pub fn resolve(lines: [Line], seen: History, to_come: [Window], local: Zone) -> Agreed {
   var agreed = Agreed {}
   for line in lines {
+    :moved(name) = line.rule else continue
+    agreed.moved_names.add(name)
+    for team in teams_called(name, seen) { agreed.moved.push_unique(team) }
+  }
+
+  for line in lines {
     match line.rule {
       :bind(name, demand) => {
         teams = teams_called(name, seen)
-        if teams.is_empty() { fail BadLine { number: line.number, mistake: :no_such_team } }
+        if teams.is_empty() and not agreed.moved_names.has(name) {
+          fail BadLine { number: line.number, mistake: :no_such_team }
+        }
+
+        if teams.all(team => agreed.moved.has(team)) { continue }
         if demand is :keep(_) and not to_come.any(window => demand.allows(window, local)) {
           fail BadLine { number: line.number, mistake: :no_such_window }
         }
@@ -98,6 +111,7 @@ pub fn resolve(lines: [Line], seen: History, to_come: [Window], local: Zone) -> 
         }
       }
       :limit(limit) => agreed.limit = min(limit, agreed.limit else limit)
+      :moved(_) => {}
     }
   }
 

@@ -27,6 +27,7 @@ test "a malformed line is reported with its number" {
     "keep 2037-02-07 town clerk",
     "keep 2037-02-07 25:00 hr",
     "keep Saturday 21:00 hr",
+    "moved",
     "limit",
     "limit 0",
     "limit -1",
@@ -104,4 +105,21 @@ test "a keep names a team of the log, and the local time at which a window opens
 
   when = each("2037-02-07 12:00", "2037-02-07 21:01", "2037-02-07 21:00:01", "2037-02-14 21:00")
   expect agreed_by(["hr"], "keep {when} hr") fails BadLine { number: 1, mistake: :no_such_window }
+}
+
+test "a moved team's other lines don't apply, wherever they are and whatever they name" {
+  team = each("hr", "town  clerk")
+  others = "keep 2026-12-19 21:00 {team}\navoid 2037-02-07 2037-02-07 {team}"
+  agreed = agreed_by(["hr"], each("moved {team}\n{others}", "{others}\nmoved {team}"))
+  expect agreed.bindings.is_empty() and agreed.moved_names.keys() == [team]
+  expect agreed.moved.size == if team == "hr" { 1 } else { 0 }
+}
+
+test "a moved team's lines still have to be well formed" {
+  expect parse("moved hr\navoid 2037-02-08 2037-02-07 hr") fails BadLine {
+    number: 2,
+    mistake: :backward,
+  }
+
+  expect parse("moved hr\nkeep soon hr") fails BadLine { number: 2, mistake: :malformed }
 }

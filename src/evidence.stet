@@ -21,7 +21,10 @@ pub fn of(made: Plan, seen: History, terms: Terms, local: Zone) -> Text {
     if not made.schedule.is_booked(job) { sections.push(report.left_out(group)) }
   }
 
-  for trade in made.trades { sections.push(report.trade(trade)) }
+  for trade in made.trades {
+    if report.verdict(trade) is some(verdict) { sections.push(report.trade(trade, verdict)) }
+  }
+
   sections.join("\n")
 }
 
@@ -31,15 +34,21 @@ fn Report.names(self, group: [Size]) -> Text {
   group.map(team => wording.name(@seen.teams[team].name)).join(", ")
 }
 
+fn Report.has_moved(self, team: Size) -> Bool { @terms.agreed.moved.has(team) }
+
+fn Report.teams_to_move(self) -> Int { @plan.groups.sum(group => group.size) }
+
 fn indented(text: Str) -> Text { text.lines().map(line => "    {line}\n").join("") }
 
 fn Report.summary(self) -> Text {
-  moved = @plan.schedule.bookings.sum(booking => @plan.groups[booking.job].size)
+  scheduled = @plan.schedule.bookings.sum(booking => @plan.groups[booking.job].size)
   logged = @seen.hours
-  var text = "Scheduled {moved} of {@seen.teams.size.with_noun("team", "teams")}, "
+  var text = "Scheduled {scheduled} of {@teams_to_move().with_noun("team", "teams")}, "
   text.add("copying at {wording.size(@terms.copier.bytes_per_second)}/s.\n")
   text.add("The log runs from {@moment(hours.start(logged[0]))} ")
   text.add("to {@moment(hours.start(logged[logged.size - 1] + 1))}.\n")
+  moved = @terms.agreed.moved_names.keys().map(name => wording.name(name))
+  if not moved.is_empty() { text.add("Already moved: {moved.join(", ")}.\n") }
   if not @plan.is_best {
     text.add("The search was cut short, so there may be a better schedule.\n")
   }
@@ -106,12 +115,13 @@ fn Report.doubt(self, estimate: Estimate) -> Text? {
 fn Report.unknown_teams(self, outlook: Outlook) -> Text {
   var teams_by_doubt = Map<Text, List<Size>>()
   for team, estimate in outlook.estimates {
+    if @has_moved(team) { continue }
     if @doubt(estimate) is some(doubt) { teams_by_doubt.get_or_insert(doubt, []).push(team) }
   }
 
   var text = ""
   for doubt, teams in teams_by_doubt {
-    who = if teams.size == @seen.teams.size { "every team" } else { @names(teams) }
+    who = if teams.size == @teams_to_move() { "every team" } else { @names(teams) }
     text.add("  Unknown for {who}: {doubt}.\n")
   }
 
@@ -145,13 +155,17 @@ fn Report.obstacle(self, group: [Size], window: Int) -> Text {
   "over the limit of {limit.with_noun("team", "teams")}"
 }
 
-fn Report.trade(self, trade: Trade) -> Text {
-  verdict = if trade.is_regular(@terms.trade_days) {
-    "so they move together"
-  } else {
-    "which isn't regular"
+// What a trade means for the plan. Returns none if it no longer matters.
+fn Report.verdict(self, trade: Trade) -> Text? {
+  is_regular = trade.is_regular(@terms.trade_days)
+  match [trade.first, trade.second].filter(team => @has_moved(team)) {
+    [] => if is_regular { "so they move together" } else { "which isn't regular" }
+    [team] if is_regular => "but {@names([team])} has moved"
+    else => none
   }
+}
 
+fn Report.trade(self, trade: Trade, verdict: Str) -> Text {
   rows: List<List<Text>> = trade.moves.last_items(examples)
     .map(((at, move)) => { [@moment(at), "{move.kind}", "{move.from} -> {move.to}"] })
   count = trade.moves.size.with_noun("move", "moves")

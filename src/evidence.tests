@@ -1,3 +1,4 @@
+import ./agreed { Agreed }
 import ./estimates { Copier }
 import ./samples { at }
 import ./windows { Window }
@@ -83,4 +84,9 @@ test "a report gives the terms that were asked for, and says who a doubt is abou
   )
 
   expect of(Plan { ..made, is_best: false }, seen, terms, utc).contains("The search was cut short")
+
+  later = Terms { ..terms, agreed: Agreed { moved_names: Set.of(["old\u{1b}"]) } }
+  summary = of(Plan { ..made, is_best: false }, seen, later, utc).lines()
+  expect summary[2] == "Already moved: old\u{fffd}."
+    and summary[3].starts_with("The search was cut")
 }

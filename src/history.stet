@@ -163,25 +163,30 @@ pub NoTeams is Shown {
 }
 
 // Reads the hours that begin from `since` to `until`, for the teams that had a folder most
-// recently.
-pub fn load(log: Path, since: Moment?, until: Moment? = none) -> History {
+// recently. If `may_be_empty`, it's no failure that the last of those folders has gone.
+pub fn load(
+  log: Path,
+  since: Moment?,
+  until: Moment? = none,
+  may_be_empty: Bool = false,
+) -> History {
   wanted = journal.logged_hours(log).filter(hour => {
     start = hours.start(hour)
     (since else start) <= start <= (until else start)
   })
 
-  var history = History.new(latest_teams(log, wanted))
-  if history.teams.is_empty() { fail NoTeams {} }
+  var history = History.new(latest_teams(log, wanted) else fail NoTeams {})
+  if history.teams.is_empty() and not may_be_empty { fail NoTeams {} }
   for hour in wanted { history.add_hour(hour, journal.read(log, hour)) }
   history
 }
 
-fn latest_teams(log: Path, logged: [Hour]) -> List<Text> {
+fn latest_teams(log: Path, logged: [Hour]) -> List<Text>? {
   for hour in reverse logged {
     for entry in reverse journal.read(log, hour) {
       if entry is :watched(Batch { teams: some(names), .. }) { return names }
     }
   }
 
-  []
+  none
 }

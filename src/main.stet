@@ -1,5 +1,5 @@
 // The command line of moving-hour. It exits with 1 if the work failed, with 2 if it was asked for
-// wrongly, and with 3 if a plan leaves a team out.
+// wrongly, and with 3 if a plan leaves out a team that's yet to move.
 import cli
 import io
 import sockets
@@ -63,7 +63,7 @@ data Plan {
   lead: Lead = 24h,  // how long before a window the earlier copy starts
   weeks: Count = 2,  // how many weeks must have been watched throughout a window and its lead
   trade_days: Count = 3,  // teams that trade files on this many days move together
-  agreed: cli.File?,  // a line for each thing that's been agreed: keep, avoid or limit
+  agreed: cli.File?,  // a line for each thing that's been agreed: keep, avoid, limit or moved
 }
 
 Plan is cli.Cli {
@@ -114,14 +114,19 @@ fn watch(share: Path, options: Watch) -> u8 {
   0
 }
 
-fn load(log: cli.File, since: time.Date?, local: Zone) -> History {
+fn load(log: cli.File, since: time.Date?, local: Zone, may_be_empty: Bool = false) -> History {
   now = Clock.now()
   ahead = journal.logged_hours(log.path()).count(hour => hours.start(hour) > now)
   if ahead > 0 {
     io.print_error("moving-hour: skipping {ahead.with_noun("hour", "hours")} dated in the future")
   }
 
-  history.load(log.path(), since.map(date => local.start_of_day(date)), until: now)
+  history.load(
+    log.path(),
+    since.map(date => local.start_of_day(date)),
+    until: now,
+    may_be_empty: may_be_empty,
+  )
 }
 
 fn print(report: Str) { io.with_stdout(add => add(report)) }
@@ -155,7 +160,7 @@ fn print_plan(options: Plan) -> u8 {
       and asked.trade_days == options.trade_days
   }
 
-  claim before load(_, since, _) { since == options.since }
+  claim before load(_, since, _, _) { since == options.since }
 
   local = zone.local(system.time_zone())
   var allowed = windows.parse(
@@ -180,7 +185,8 @@ fn print_plan(options: Plan) -> u8 {
   }
 
   lines = read_agreed(options.agreed) catch agreed.BadLine(e) { return refuse(options.agreed, e) }
-  seen = load(options.log, options.since, local)
+  has_begun = lines.any(line => line.rule is :moved(_))
+  seen = load(options.log, options.since, local, may_be_empty: has_begun)
   agreement = agreed.resolve(lines, seen, allowed, local) catch e {
     return refuse(options.agreed, e)
   }

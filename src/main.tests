@@ -484,3 +484,76 @@ test "a keep for a window that has passed is refused" with scenarios {
     "agreed, line 3: no listed window that's still to come opens then\n"
   )
 }
+
+test "a moved team is named once, takes no room and frees its partner" with scenarios {
+  result = plan_around(
+    "keep 2026-12-19 21:00 hr\nkeep 2037-02-14 23:00 town clerk\nmoved hr\nmoved archive\nmoved hr\n"
+  )
+  expect result.exit_code == 0
+  expect result.stdout == """
+    Scheduled 3 of 3 teams, copying at 1.0 MB/s.
+    The log runs from Sat 2026-12-12 20:00 UTC to Sun 2026-12-13 00:00 UTC.
+    Already moved: hr, archive.
+
+    Sat 2037-02-07 21:00 UTC, for 1h: 30m of copying
+      Start the earlier copy no sooner than Sat 2037-02-07 20:00 UTC.
+      Move maps in 20m
+        had it been       left to copy  time  saved in the window
+        Sat 2026-12-12  1 file, 1.2 GB   20m              0 files
+      Move payroll in 10m
+        had it been         left to copy  time  saved in the window
+        Sat 2026-12-12  1 file, 600.0 MB   10m              0 files
+
+    Sat 2037-02-14 23:00 UTC, for 1h: 10m of copying
+      Start the earlier copy no sooner than Sat 2037-02-14 22:00 UTC.
+      Move town clerk in 10m, as agreed
+        had it been         left to copy  time  saved in the window
+        Sat 2026-12-12  1 file, 600.0 MB   10m              0 files
+
+    Between hr and payroll: 1 move on 1 day, but hr has moved
+        Sat 2026-12-12 20:00 UTC  file  hr/x -> payroll/x
+
+    """
+}
+
+test "a moved team's trade is only shown if it's regular, and the other is to move" with scenarios {
+  expect plan_around("moved payroll").stdout.contains("1 day, but payroll has moved\n")
+  expect not plan_around("moved payroll\nmoved hr").stdout.contains("Between")
+}
+
+test "a trade that isn't regular is only shown while both teams are to move" with scenarios {
+  var log = two_weeks()
+  log.move("2027-02-05 10:00", "hr/a", "tax/a")
+  with_log(log, () => {
+    write_file("agreed", "moved archive")
+    expect run_plan("--agreed agreed").stdout.contains("which isn't regular")
+    write_file("agreed", "moved tax")
+    expect not run_plan("--agreed agreed").stdout.contains("Between")
+  })
+}
+
+test "a moved team isn't listed as unknown, or left out" with scenarios {
+  var log = town_hall()
+  log.hide("2026-12-12 21:00", "maps/private")
+  log.overflow("2026-12-12 23:00")
+  result = plan_around("moved maps", log)
+  expect result.exit_code == 0 and result.stdout.count("maps") == 1
+  expect result.stdout.contains("not used\n  Unknown for every team: events were lost")
+}
+
+test "once every team has moved there's nothing to plan, though no folder is left" with scenarios {
+  with_log(two_weeks(), () => {
+    write_file("agreed", "moved tax\nmoved hr")
+    if each(false, true) {
+      add_to_log(samples.idle([], "2027-02-16 00:00", "2027-02-16 01:00"))
+      expect run_plan().exit_code == 1
+    }
+
+    result = run_plan("--agreed agreed")
+    expect result.exit_code == 0 and result.stdout.starts_with("Scheduled 0 of 0 teams")
+    expect result.stdout.ends_with(
+      "Already moved: tax, hr.\n\nMon 2027-03-08 11:00 UTC, for 1h: not used\n"
+    )
+    expect run_plan("--agreed agreed --since 2027-02-20").exit_code == 1
+  })
+}

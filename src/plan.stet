@@ -133,12 +133,20 @@ pub fn make(seen: History, allowed: [Window], terms: Terms, local: Zone) -> Plan
     }
   }
 
-  // Each team is in one group, and regular partners are in the same one.
-  claim every team in 0..seen.teams.size { result.groups.count(group => group.has(team)) == 1 }
+  // Each team that's yet to move is in one group, which has its regular partners that are too.
+  claim every team in 0..seen.teams.size {
+    result.groups.count(group => group.has(team))
+      == if terms.agreed.moved.has(team) { 0 } else { 1 }
+  }
+
   claim identical(result.trades, trades.in_history(seen, local))
   claim every group in result.groups {
     every trade in result.trades {
-      if trade.days.size >= terms.trade_days { group.has(trade.first) == group.has(trade.second) }
+      if trade.days.size >= terms.trade_days
+          and not terms.agreed.moved.has(trade.first)
+          and not terms.agreed.moved.has(trade.second) {
+        group.has(trade.first) == group.has(trade.second)
+      }
     }
   }
 
@@ -172,7 +180,7 @@ pub fn make(seen: History, allowed: [Window], terms: Terms, local: Zone) -> Plan
 
   outlooks = allowed.map(window => outlook_for(window, seen, terms, local))
   traded = trades.in_history(seen, local)
-  groups = trades.groups(seen.teams.size, traded, terms.trade_days)
+  groups = trades.groups(seen.teams.size, traded, terms.trade_days, terms.agreed.moved)
   jobs = groups.map(group => job_for(group, outlooks, terms.agreed, local))
   capacities = allowed.map(window => Micros(window.length.micros()))
   proposal = search.propose(jobs, capacities, limit: terms.agreed.limit)

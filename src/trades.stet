@@ -17,6 +17,11 @@ pub data Trade {
 // One big tidy-up isn't a habit, so it's the days that count and not the files.
 pub fn Trade.is_regular(self, min_days: Int) -> Bool { @days.size >= min_days }
 
+// Whether its teams have to move together.
+pub fn Trade.links(self, min_days: Int, moved: [Size]) -> Bool {
+  @is_regular(min_days) and not moved.has(@first) and not moved.has(@second)
+}
+
 // Whether a move was from one of a trade's teams to the other.
 spec fn Trade.is_about(self, move: Move, seen: History) -> Bool {
   seen.position_of(teams.of(move.from)) is some(giver)
@@ -67,16 +72,16 @@ pub fn in_history(seen: History, local: Zone) -> List<Trade> {
 }
 
 // Gives each team a label, which it shares with the teams that it has to move with.
-fn labels(team_count: Size, trades: [Trade], min_days: Int) -> List<Size> {
+fn labels(team_count: Size, trades: [Trade], min_days: Int, moved: [Size]) -> List<Size> {
   require every trade in trades { trade.first < team_count and trade.second < team_count }
   claim result.size == team_count
   claim every trade in trades {
-    if trade.is_regular(min_days) { result[trade.first] == result[trade.second] }
+    if trade.links(min_days, moved) { result[trade.first] == result[trade.second] }
   }
 
   var found: List<Size> = List.filled_by(team_count, team => team)
   for trade in trades {
-    if not trade.is_regular(min_days) { continue }
+    if not trade.links(min_days, moved) { continue }
     (kept, dropped) = (found[trade.first], found[trade.second])
     found = found.map(label => if label == dropped { kept } else { label })
   }
@@ -84,25 +89,36 @@ fn labels(team_count: Size, trades: [Trade], min_days: Int) -> List<Size> {
   found
 }
 
-// Puts each team in one group, along with its regular partners, their partners, and so on.
-pub fn groups(team_count: Size, trades: [Trade], min_days: Int) -> List<List<Size>> {
+// Puts each team that's yet to move in one group, along with its regular partners, their partners,
+// and so on.
+pub fn groups(
+  team_count: Size,
+  trades: [Trade],
+  min_days: Int,
+  moved: [Size] = [],
+) -> List<List<Size>> {
   require every trade in trades { trade.first < team_count and trade.second < team_count }
-  claim every team in 0..team_count { result.count(group => group.has(team)) == 1 }
+  claim every team in 0..team_count {
+    result.count(group => group.has(team)) == if moved.has(team) { 0 } else { 1 }
+  }
+
   claim every group in result {
     every trade in trades {
-      if trade.is_regular(min_days) { group.has(trade.first) == group.has(trade.second) }
+      if trade.links(min_days, moved) { group.has(trade.first) == group.has(trade.second) }
     }
   }
 
-  label_of = labels(team_count, trades, min_days)
+  label_of = labels(team_count, trades, min_days, moved)
   var found = List<List<Size>>()
   for team, label in label_of {
     invariant every other in 0..team_count {
       found.count(group => group.has(other))
-        == if label_of[..team].has(label_of[other]) { 1 } else { 0 }
+        == if label_of[..team].has(label_of[other]) and not moved.has(other) { 1 } else { 0 }
     }
 
-    if not label_of[..team].has(label) { found.push(teams_labeled(label_of, label)) }
+    if label_of[..team].has(label) { continue }
+    members = teams_labeled(label_of, label).filter(member => not moved.has(member))
+    if not members.is_empty() { found.push(members) }
   }
 
   found

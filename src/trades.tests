@@ -25,6 +25,12 @@ test "many moves on one local day, or moves to a team that has gone, don't" {
   expect groups_in(log, zone.parse_posix("JST-9") else panic("a valid rule")).size == 4
 }
 
+test "a moved team is in no group, and doesn't link its partners" {
+  chain = [Trade { first: 0, second: 1 }, Trade { first: 1, second: 2 }]
+  expect groups(3, chain, 0, moved: [1]) == [[0], [2]]
+  expect groups(3, chain, 0, moved: [0]) == [[1, 2]]
+}
+
 type Team = Int where 0 <= it <= 5
 
 test "each team is in one group, with just the teams that it's linked to" (pairs: [(Team, Team)]) {
