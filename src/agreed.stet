@@ -119,9 +119,10 @@ pub fn resolve(lines: [Line], seen: History, to_come: [Window], local: Zone) -> 
 }
 
 // A folder's name may have spaces at its ends, or characters that the plan doesn't print, so
-// several teams can look alike.
+// several teams can look alike. No name has a slash, so one marks a name that's percent-encoded.
 fn teams_called(name: Str, seen: History) -> List<Size> {
-  if seen.position_of(name) is some(team) { return [team] }
+  decoded = name.strip_prefix("/")?.percent_decode()
+  if seen.position_of(decoded else name) is some(team) { return [team] }
 
   var alike = List<Size>()
   for at, team in seen.teams {
@@ -129,6 +130,16 @@ fn teams_called(name: Str, seen: History) -> List<Size> {
   }
 
   alike
+}
+
+// Writes a line that reads back as a keep for just this team and this window.
+pub fn keep_line(team: Size, window: Window, seen: History, local: Zone) -> Text {
+  exact = seen.teams[team].name
+  printed = wording.name(exact)
+  is_clear = printed.trim() != "" and teams_called(printed.trim(), seen) == [team]
+  name = if is_clear { printed } else { "/{exact.percent_encode()}" }
+  opens = local.format("%Y-%m-%d %H:%M:%S%.f", window.start).trim_suffix(":00")
+  "keep {opens} {name}\n"
 }
 
 pub fn Agreed.is_kept(self, team: Size) -> Bool {

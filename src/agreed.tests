@@ -123,3 +123,39 @@ test "a moved team's lines still have to be well formed" {
 
   expect parse("moved hr\nkeep soon hr") fails BadLine { number: 2, mistake: :malformed }
 }
+
+type Letter = Int where 0 <= it <= 6
+
+test "a keep line reads back as its own team, however alike the names are" (
+  spellings: [[Letter; 2]],
+) {
+  letters = ["", "a", " ", "\n", "\t", "\u{fffd}", "#"]
+  all_names: List<Text> = spellings.map(pair => "{letters[pair[0]]}{letters[pair[1]]}")
+  names = Set.of(all_names.filter(name => name != "")).keys()
+  window = Window { start: at("2037-02-07 12:00"), length: 2h }
+  for team in 0..names.size {
+    line = keep_line(team, window, History.new(names), zone_of("JST-9"))
+    expect agreed_by(names, line).bindings.map(binding => binding.team) == [team]
+  }
+}
+
+test "a keep line only encodes a name that wouldn't single its team out" {
+  seen = History.new(["hr", "hr ", "a\nb"])
+  window = Window { start: at("2037-02-07 21:00"), length: 2h }
+  expect List.filled_by(3, team => keep_line(team, window, seen, Zone.new_utc())).join("") == """
+    keep 2037-02-07 21:00 hr
+    keep 2037-02-07 21:00 /hr%20
+    keep 2037-02-07 21:00 a\u{fffd}b
+
+    """
+}
+
+test "a keep line names its window to the millisecond, even as the clocks go back" {
+  berlin = zone_of("CET-1CEST,M3.5.0,M10.5.0/3")
+  opens = "2027-10-31 {each("00:00", "02:30", "02:30:15", "02:30:00.500")}"
+  to_come = windows.parse("{opens} 1h", berlin)
+  seen = History.new(["hr"])
+  line = keep_line(0, to_come[0], seen, berlin)
+  expect line == "keep {opens} hr\n"
+  expect resolve(parse(line), seen, to_come, berlin).is_kept(0)
+}

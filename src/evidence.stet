@@ -1,6 +1,7 @@
 // Writes a plan out, along with the reasons for it.
 import unicode
 import zone { Zone }
+import ./agreed
 import ./estimates { Estimate, Week }
 import ./history { History }
 import ./hours
@@ -26,6 +27,20 @@ pub fn of(made: Plan, seen: History, terms: Terms, local: Zone) -> Text {
   }
 
   sections.join("\n")
+}
+
+// The agreed lines that would hold a plan as it is.
+pub fn keep_lines(made: Plan, seen: History, local: Zone) -> Text {
+  var text = ""
+  for at, outlook in made.outlooks {
+    for group in made.groups_in(at) {
+      for team in group {
+        text.add(agreed.keep_line(team, outlook.window, seen, local))
+      }
+    }
+  }
+
+  text
 }
 
 fn Report.moment(self, at: Moment) -> Text { wording.moment(@local, at) }
@@ -59,9 +74,9 @@ fn Report.summary(self) -> Text {
 fn Report.window(self, at: Int) -> Text {
   outlook = @plan.outlooks[at]
   capacity = @plan.schedule.capacities[at]
-  bookings = @plan.schedule.bookings.filter(booking => booking.window == at).sorted_by(b => b.job)
+  groups = @plan.groups_in(at)
   var text = "{@moment(outlook.window.start)}, for {wording.time(capacity)}: "
-  if bookings.is_empty() {
+  if groups.is_empty() {
     text.add("not used\n")
   } else {
     text.add("{wording.time(capacity - @plan.schedule.room[at])} of copying\n")
@@ -70,8 +85,7 @@ fn Report.window(self, at: Int) -> Text {
     )
   }
 
-  for booking in bookings {
-    group = @plan.groups[booking.job]
+  for group in groups {
     for team in group { text.add(@team(outlook.estimates[team], team, group)) }
   }
 

@@ -64,6 +64,7 @@ data Plan {
   weeks: Count = 2,  // how many weeks must have been watched throughout a window and its lead
   trade_days: Count = 3,  // teams that trade files on this many days move together
   agreed: cli.File?,  // a line for each thing that's been agreed: keep, avoid, limit or moved
+  keep_lines: Bool,  // print a keep line for each scheduled team, in place of the report
 }
 
 Plan is cli.Cli {
@@ -200,7 +201,12 @@ fn print_plan(options: Plan) -> u8 {
   }
 
   made = plan.make(seen, allowed, terms, local)
-  print(evidence.of(made, seen, terms, local))
+  if options.keep_lines {
+    print(evidence.keep_lines(made, seen, local))
+  } else {
+    print(evidence.of(made, seen, terms, local))
+  }
+
   if made.moves_everyone() { 0 } else { 3 }
 }
 

@@ -557,3 +557,27 @@ test "once every team has moved there's nothing to plan, though no folder is lef
     expect run_plan("--agreed agreed --since 2027-02-20").exit_code == 1
   })
 }
+
+test "--keep-lines prints a line for each scheduled team, in the report's order" with scenarios {
+  result = plan_around("limit 2\nkeep 2037-02-14 23:00 payroll\n", options: "--keep-lines")
+  expect result.exit_code == 0
+  expect result.stdout == """
+    keep 2037-02-07 21:00 maps
+    keep 2037-02-07 21:00 town clerk
+    keep 2037-02-14 23:00 hr
+    keep 2037-02-14 23:00 payroll
+
+    """
+}
+
+test "--keep-lines needs no agreed file, uses the local clock and exits as the plan does"
+    with scenarios {
+  var log = two_weeks()
+  log.change("2027-02-15 01:00", "tax/archive", 3601)
+  with_log(log, time_zone: "JST-9", () => {
+    held = CommandResult { exit_code: 3, stdout: "keep 2027-03-08 11:00 hr\n" }
+    expect run_plan("--keep-lines") == held
+    write_file("agreed", held.stdout)
+    expect run_plan("--keep-lines --agreed agreed") == held
+  })
+}

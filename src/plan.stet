@@ -193,4 +193,10 @@ pub fn make(seen: History, allowed: [Window], terms: Terms, local: Zone) -> Plan
   }
 }
 
+// The groups that move in a window, in the order that they're reported.
+pub fn Plan.groups_in(self, window: Int) -> List<List<Size>> {
+  booked = @schedule.bookings.filter(booking => booking.window == window)
+  booked.sorted_by(booking => booking.job).map(booking => @groups[booking.job])
+}
+
 pub fn Plan.moves_everyone(self) -> Bool { @schedule.bookings.size == @groups.size }
