@@ -1,3 +1,4 @@
+import ./evidence
 import ./samples { Sample, at }
 
 const terms = Terms {
@@ -193,5 +194,113 @@ test "a plan fills no window past what the events need, and leaves nobody out wh
         expect plan.schedule.is_booked(team) or need > room
       }
     }
+  }
+}
+
+// Another model, for agreed lines. Four teams have three windows, at noon on the 1st, 2nd and 3rd
+// of March, and each window holds ten minutes of copying.
+type Four = Int where 0 <= it <= 3
+type Need = Int where 0 <= it <= 7
+
+type Said =
+  | keep(team: Four, window: Three)
+  | avoid(team: Four, one_end: Three, other_end: Three)
+  | limit(spare: Three)  // The limit is one more than this.
+  | moved(team: Four)
+
+type FewSaid = List<Said> where it.size <= 6
+type FewPairs = List<(Four, Four)> where it.size <= 2
+
+data Office { minutes: [[Need; 3]; 4], unknown: (Four, Three)?, partners: FewPairs, said: FewSaid }
+
+fn Office.file(self) -> Text {
+  lines: List<Text> = @said.map(said => match said {
+    :keep(team, window) => "keep 2027-03-0{window + 1} 12:00 t{team}\n"
+    :avoid(team, a, b) => "avoid 2027-03-0{min(a, b) + 1} 2027-03-0{max(a, b) + 1} t{team}\n"
+    :limit(spare) => "limit {spare + 1}\n"
+    :moved(team) => "moved t{team}\n"
+  })
+
+  lines.join("")
+}
+
+fn Office.history(self) -> History {
+  var log = samples.idle(["t0", "t1", "t2", "t3"], "2027-02-01 00:00", "2027-02-04 00:00")
+  for team, needs in @minutes {
+    for window, need in needs {
+      log.change("2027-02-0{window + 1} 11:00", "t{team}/a", need * 60)
+    }
+  }
+
+  if @unknown is some((team, window)) { log.hide("2027-02-0{window + 1} 11:00", "t{team}/b") }
+  for (a, b) in @partners { log.move("2027-02-01 09:00", "t{a}/c", "t{b}/c") }
+  log.history()
+}
+
+fn Office.has_moved(self, team: Int) -> Bool {
+  @said.any(said => said is :moved(whose) and whose == team)
+}
+
+// Scores a window for each team, where 3 means none. Returns none if that breaks a rule.
+fn Office.score(self, places: [Int]) -> (Int, Int, Int)? {
+  for said in @said {
+    is_broken = match said {
+      :keep(team, window) => places[team] != 3 and places[team] != window
+      :avoid(team, a, b) => min(a, b) <= places[team] <= max(a, b)
+      :limit(spare) => [0, 1, 2].any(window => places.count(place => place == window) > spare + 1)
+      :moved(team) => places[team] != 3
+    }
+
+    if is_broken { return none }
+  }
+
+  if @unknown is some((team, window)) and places[team] == window { return none }
+  for (a, b) in @partners {
+    if not @has_moved(a) and not @has_moved(b) and places[a] != places[b] { return none }
+  }
+
+  var used = [0, 0, 0], kept_out = 0, left_out = 0
+  for team, place in places {
+    if place < 3 {
+      used[place] += @minutes[team][place]
+    } else if not @has_moved(team) {
+      left_out += 1
+      if @said.any(said => said is :keep(whose, _) and whose == team) { kept_out += 1 }
+    }
+  }
+
+  if used.any(minutes => minutes > 10) { none } else { (kept_out, left_out, used.sum()) }
+}
+
+fn plan_around(file: Str, seen: History) -> Plan {
+  allowed = [1, 2, 3].map(day => Window { start: at("2027-03-0{day} 12:00"), length: 10m })
+  agreement = agreed.resolve(agreed.parse(file), seen, allowed, Zone.new_utc())
+  asked = Terms { ..terms, lead: 1h, min_weeks: 1, trade_days: 1, agreed: agreement }
+  make(seen, allowed, asked, Zone.new_utc())
+}
+
+fn Plan.places(self) -> List<Int> {
+  var found = List.filled(4, 3)
+  for booking in @schedule.bookings {
+    for team in @groups[booking.job] { found[team] = booking.window }
+  }
+
+  found
+}
+
+test "a plan is the best that the agreed lines allow, and its keep lines hold it" (office: Office) {
+  seen = office.history()
+  made = plan_around(office.file(), seen)
+  found = office.score(made.places()) else panic("the plan breaks a rule")
+  expect made.moves_everyone() == (found.1 == 0)
+  for code in 0..4.pow(4) {
+    if office.score(List.filled_by(4, team => code / 4.pow(team) % 4)) is some(rival) {
+      expect found <= rival
+    }
+  }
+
+  if found.0 == 0 {
+    held = office.file() + evidence.keep_lines(made, seen, Zone.new_utc())
+    expect plan_around(held, seen).places() == made.places()
   }
 }

@@ -25,3 +25,26 @@ grep -q '^Not scheduled: ' out
 
 test "$("$PROGRAM" week --log large/log | grep -c '^Sun  ····??')" = 64
 test "$("$PROGRAM" hours --log large/log --files | wc -l)" -gt 2000000
+
+# Even when the search is cut short, a plan's keep lines give the same schedule again.
+plan_large() {
+  "$PROGRAM" plan --log large/log --windows large/windows.txt --speed 40MB/s --agreed agreed "$@" \
+    || test $? = 3
+}
+
+printf 'limit 6\nmoved hr\n' > agreed
+plan_large > first
+grep -q '^The search was cut short' first
+grep -q '^Scheduled 48 of 63 teams' first
+plan_large --keep-lines > kept
+cat kept >> agreed
+plan_large > second
+test "$(grep -c ', as agreed$' second)" = 48
+test "$(grep -v '^The search' first)" = "$(grep -v '^The search' second | sed 's/, as agreed$//')"
+
+# A lower limit, after 100,000 more lines, gives every place that's left to a kept team.
+yes 'avoid 2020-01-01 2020-01-31 maps' | head -n 100000 >> agreed
+echo 'limit 5' >> agreed
+plan_large --keep-lines > fewer
+test "$(wc -l < fewer)" = 40
+test "$(grep -cFxf kept fewer)" = 40
