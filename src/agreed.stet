@@ -80,20 +80,46 @@ pub data Binding { line: Int, team: Size, demand: Demand }
 pub data Agreed {
   bindings: List<Binding> = [],  // in the file's order
   limit: Limit? = none,
-  moved: List<Size> = [],
+  moved: Set<Size> = Set(),
   moved_names: Set<Text> = Set(),  // in the file's order, with those whose folders have gone
+}
+
+// Whether a line is in force, if it's a limit or has a team's exact name.
+spec fn Agreed.follows(self, line: Line, seen: History) -> Bool {
+  match line.rule {
+    :bind(name, demand) => if seen.position_of(name) is some(team) {
+      @moved.has(team) or @bindings.has(Binding { line: line.number, team, demand })
+    }
+    :limit(most) => @limit is some(limit) and limit <= most
+    :moved(name) => if seen.position_of(name) is some(team) { @moved.has(team) }
+  }
 }
 
 // Finds the teams that the lines are about, and checks each keep against the windows to come.
 pub fn resolve(lines: [Line], seen: History, to_come: [Window], local: Zone) -> Agreed {
-  var agreed = Agreed {}
-  for line in lines {
-    :moved(name) = line.rule else continue
-    agreed.moved_names.add(name)
-    for team in teams_called(name, seen) { agreed.moved.push_unique(team) }
+  // No line is dropped, unless its team has moved.
+  claim if succeeds {
+    every line in lines { result.follows(line, seen) }
   }
 
-  for line in lines {
+  var agreed = Agreed {}
+  for done, line in lines {
+    invariant every earlier in lines[..done] {
+      if earlier.rule is :moved(_) { agreed.follows(earlier, seen) }
+    }
+
+    :moved(name) = line.rule else continue
+    agreed.moved_names.add(name)
+    agreed.moved.extend(teams_called(name, seen))
+  }
+
+  for done, line in lines {
+    invariant every other in lines {
+      if other.rule is :moved(_) { agreed.follows(other, seen) }
+    }
+
+    invariant every earlier in lines[..done] { agreed.follows(earlier, seen) }
+
     match line.rule {
       :bind(name, demand) => {
         teams = teams_called(name, seen)
@@ -121,8 +147,13 @@ pub fn resolve(lines: [Line], seen: History, to_come: [Window], local: Zone) -> 
 // A folder's name may have spaces at its ends, or characters that the plan doesn't print, so
 // several teams can look alike. No name has a slash, so one marks a name that's percent-encoded.
 fn teams_called(name: Str, seen: History) -> List<Size> {
-  decoded = name.strip_prefix("/")?.percent_decode()
-  if seen.position_of(decoded else name) is some(team) { return [team] }
+  claim if seen.position_of(name) is some(team) { result == [team] }
+
+  if seen.position_of(name) is some(team) { return [team] }
+  if name.strip_prefix("/")?.percent_decode() is some(exact)
+      and seen.position_of(exact) is some(team) {
+    return [team]
+  }
 
   var alike = List<Size>()
   for at, team in seen.teams {
@@ -144,6 +175,10 @@ pub fn keep_line(team: Size, window: Window, seen: History, local: Zone) -> Text
 
 pub fn Agreed.is_kept(self, team: Size) -> Bool {
   @bindings.any(binding => binding.team == team and binding.demand is :keep(_))
+}
+
+pub spec fn Agreed.keeps_any(self, group: [Size]) -> Bool {
+  any binding in @bindings { group.has(binding.team) and binding.demand is :keep(_) }
 }
 
 pub spec fn Agreed.allows(self, group: [Size], window: Window, local: Zone) -> Bool {

@@ -159,6 +159,8 @@ fn print_plan(options: Plan) -> u8 {
       and asked.lead == options.lead
       and asked.min_weeks == options.weeks
       and asked.trade_days == options.trade_days
+      and last agreed.resolve returned found
+      and identical(asked.agreed, found)
   }
 
   claim before load(_, since, _, _) { since == options.since }

@@ -80,6 +80,7 @@ pub fn Outlook.cost_of(self, group: [Size]) -> Cost? {
 
 fn job_for(group: [Size], outlooks: [Outlook], agreement: Agreed, local: Zone) -> Job {
   claim result.team_count == group.size
+  claim (result.kept_count > 0) == agreement.keeps_any(group)
   claim every window in 0..outlooks.size {
     (result.cost_in(window) is not none)
         == (outlooks[window].is_known_for(group)
@@ -113,6 +114,7 @@ pub fn make(seen: History, allowed: [Window], terms: Terms, local: Zone) -> Plan
   claim every booking in result.schedule.bookings {
     booking.time == result.outlooks[booking.window].time_for(result.groups[booking.job])
       and booking.team_count == result.groups[booking.job].size
+      and booking.is_kept == terms.agreed.keeps_any(result.groups[booking.job])
   }
 
   claim every outlook in result.outlooks {
@@ -167,10 +169,33 @@ pub fn make(seen: History, allowed: [Window], terms: Terms, local: Zone) -> Plan
       if outlook.is_known_for(group)
           and terms.agreed.allows(group, allowed[window], local)
           and not result.schedule.is_booked(job) {
-        schedule.load(result.schedule.bookings, window) + outlook.time_for(group)
-            > allowed[window].length.micros()
-          or (terms.agreed.limit is some(most)
-            and schedule.teams_in(result.schedule.bookings, window) + group.size > most)
+        schedule.crowd_out(
+          result.schedule.bookings,
+          window,
+          allowed[window].length.micros(),
+          terms.agreed.limit,
+          outlook.time_for(group),
+          group.size,
+        )
+      }
+    }
+  }
+
+  // If a kept group is left out, it wouldn't fit even if every group with no keep were too.
+  claim every job, group in result.groups {
+    every window, outlook in result.outlooks {
+      if terms.agreed.keeps_any(group)
+          and outlook.is_known_for(group)
+          and terms.agreed.allows(group, allowed[window], local)
+          and not result.schedule.is_booked(job) {
+        schedule.crowd_out(
+          schedule.kept_of(result.schedule.bookings),
+          window,
+          allowed[window].length.micros(),
+          terms.agreed.limit,
+          outlook.time_for(group),
+          group.size,
+        )
       }
     }
   }

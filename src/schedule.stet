@@ -18,7 +18,7 @@ pub type Limit = Int where it >= 1
 
 pub data Slot { job: Size, window: Size }
 
-pub data Booking { job: Size, window: Size, time: Micros, team_count: Size }
+pub data Booking { job: Size, window: Size, time: Micros, team_count: Size, is_kept: Bool }
 
 pub spec fn load(bookings: [Booking], window: Int) -> Int {
   bookings.sum(booking => if booking.window == window { booking.time } else { 0 })
@@ -26,6 +26,23 @@ pub spec fn load(bookings: [Booking], window: Int) -> Int {
 
 pub spec fn teams_in(bookings: [Booking], window: Int) -> Int {
   bookings.sum(booking => if booking.window == window { booking.team_count } else { 0 })
+}
+
+// Whether these bookings leave a window too little time, or too few places, for some more teams.
+pub spec fn crowd_out(
+  bookings: [Booking],
+  window: Int,
+  capacity: Int,
+  limit: Limit?,
+  time: Int,
+  team_count: Int,
+) -> Bool {
+  load(bookings, window) + time > capacity
+    or (limit is some(most) and teams_in(bookings, window) + team_count > most)
+}
+
+pub spec fn kept_of(bookings: [Booking]) -> [Booking] {
+  bookings.filter(booking => booking.is_kept)
 }
 
 pub type Schedule {
@@ -65,6 +82,7 @@ pub spec fn is_honest(booking: Booking, jobs: [Job], window_count: Int) -> Bool 
     and jobs[booking.job].cost_in(booking.window) is some(cost)
     and booking.time == cost.time
     and booking.team_count == jobs[booking.job].team_count
+    and booking.is_kept == (jobs[booking.job].kept_count > 0)
 }
 
 fn Schedule.try_to_book(edit self, jobs: [Job], slot: Slot, only_kept: Bool) {
@@ -75,14 +93,66 @@ fn Schedule.try_to_book(edit self, jobs: [Job], slot: Slot, only_kept: Bool) {
   time = (job.cost_in(slot.window) else panic("it has room there")).time
   @room[slot.window] -= time
   @team_counts[slot.window] += job.team_count
-  @bookings.push(Booking { job: slot.job, window: slot.window, time, team_count: job.team_count })
+  @bookings.push(Booking {
+    job: slot.job,
+    window: slot.window,
+    time,
+    team_count: job.team_count,
+    is_kept: job.kept_count > 0,
+  })
+}
+
+// Whether every kept job is either booked or has no room.
+spec fn Schedule.has_settled_kept(self, jobs: [Job]) -> Bool {
+  every job in 0..jobs.size {
+    every window in 0..@capacities.size {
+      jobs[job].kept_count == 0 or @is_booked(job) or not @has_room(jobs[job], window)
+    }
+  }
 }
 
 // Books the proposal, and then whatever else fits.
 fn Schedule.fill(edit self, jobs: [Job], proposal: [Slot], only_kept: Bool) {
-  for slot in proposal { @try_to_book(jobs, slot, only_kept) }
+  claim @capacities == old @capacities and @limit == old @limit
+  claim every job in 0..jobs.size {
+    if (old self).is_booked(job) { @is_booked(job) }
+  }
+
+  claim every booking in @bookings {
+    (old @bookings).has(booking)
+      or (is_honest(booking, jobs, @capacities.size) and (booking.is_kept or not only_kept))
+  }
+
+  claim every job in 0..jobs.size {
+    every window in 0..@capacities.size {
+      (only_kept and jobs[job].kept_count == 0)
+        or @is_booked(job)
+        or not @has_room(jobs[job], window)
+    }
+  }
+
+  claim if (old self).has_settled_kept(jobs) { kept_of(@bookings) == kept_of(old @bookings) }
+
+  for slot in proposal {
+    invariant if (old self).has_settled_kept(jobs) {
+      @has_settled_kept(jobs) and kept_of(@bookings) == kept_of(old @bookings)
+    }
+
+    @try_to_book(jobs, slot, only_kept)
+  }
+
   for job in 0..jobs.size {
-    for window in 0..@capacities.size { @try_to_book(jobs, Slot { job, window }, only_kept) }
+    invariant if (old self).has_settled_kept(jobs) {
+      @has_settled_kept(jobs) and kept_of(@bookings) == kept_of(old @bookings)
+    }
+
+    for window in 0..@capacities.size {
+      invariant if (old self).has_settled_kept(jobs) {
+        @has_settled_kept(jobs) and kept_of(@bookings) == kept_of(old @bookings)
+      }
+
+      @try_to_book(jobs, Slot { job, window }, only_kept)
+    }
   }
 }
 
@@ -94,6 +164,24 @@ pub fn book(jobs: [Job], capacities: [Micros], proposal: [Slot], limit: Limit? =
   claim every job in 0..jobs.size {
     every window in 0..capacities.size {
       result.is_booked(job) or not result.has_room(jobs[job], window)
+    }
+  }
+
+  // A kept job only loses its place to other kept jobs.
+  claim every job in 0..jobs.size {
+    every window in 0..capacities.size {
+      if jobs[job].kept_count > 0
+          and not result.is_booked(job)
+          and jobs[job].cost_in(window) is some(cost) {
+        crowd_out(
+          kept_of(result.bookings),
+          window,
+          capacities[window],
+          limit,
+          cost.time,
+          jobs[job].team_count,
+        )
+      }
     }
   }
 

@@ -18,7 +18,7 @@ pub data Trade {
 pub fn Trade.is_regular(self, min_days: Int) -> Bool { @days.size >= min_days }
 
 // Whether its teams have to move together.
-pub fn Trade.links(self, min_days: Int, moved: [Size]) -> Bool {
+pub fn Trade.links(self, min_days: Int, moved: Set<Size>) -> Bool {
   @is_regular(min_days) and not moved.has(@first) and not moved.has(@second)
 }
 
@@ -72,7 +72,7 @@ pub fn in_history(seen: History, local: Zone) -> List<Trade> {
 }
 
 // Gives each team a label, which it shares with the teams that it has to move with.
-fn labels(team_count: Size, trades: [Trade], min_days: Int, moved: [Size]) -> List<Size> {
+fn labels(team_count: Size, trades: [Trade], min_days: Int, moved: Set<Size>) -> List<Size> {
   require every trade in trades { trade.first < team_count and trade.second < team_count }
   claim result.size == team_count
   claim every trade in trades {
@@ -95,7 +95,7 @@ pub fn groups(
   team_count: Size,
   trades: [Trade],
   min_days: Int,
-  moved: [Size] = [],
+  moved: Set<Size> = Set(),
 ) -> List<List<Size>> {
   require every trade in trades { trade.first < team_count and trade.second < team_count }
   claim every team in 0..team_count {

@@ -27,8 +27,8 @@ test "many moves on one local day, or moves to a team that has gone, don't" {
 
 test "a moved team is in no group, and doesn't link its partners" {
   chain = [Trade { first: 0, second: 1 }, Trade { first: 1, second: 2 }]
-  expect groups(3, chain, 0, moved: [1]) == [[0], [2]]
-  expect groups(3, chain, 0, moved: [0]) == [[1, 2]]
+  expect groups(3, chain, 0, moved: Set.of<Size>([1])) == [[0], [2]]
+  expect groups(3, chain, 0, moved: Set.of<Size>([0])) == [[1, 2]]
 }
 
 type Team = Int where 0 <= it <= 5
