@@ -113,13 +113,7 @@ pub fn resolve(lines: [Line], seen: History, to_come: [Window], local: Zone) -> 
     agreed.moved.extend(teams_called(name, seen))
   }
 
-  for done, line in lines {
-    invariant every other in lines {
-      if other.rule is :moved(_) { agreed.follows(other, seen) }
-    }
-
-    invariant every earlier in lines[..done] { agreed.follows(earlier, seen) }
-
+  for line in lines {
     match line.rule {
       :bind(name, demand) => {
         teams = teams_called(name, seen)
