@@ -1,8 +1,12 @@
 # Notes
 
 ## Open questions
-- **Should a trade with a moved team still be shown once its folder has gone?** We take it that it
-  shouldn't, since no trade with a folder that has gone has ever been shown.
+- **Should `week --quiet` list an hour that's unknown, if no change was seen in it?** The ticket's
+  words would, but the spec and rule 2 forbid it. So an hour that the picture draws as `?` ends a
+  stretch, and a log of less than a week never gives `all week`.
+- **Where the clock is half an hour off UTC, should a stretch still be whole hours of that clock?** We
+  take it that it should. Each hour of the log then lies across two of them, and a change or a loss
+  rules out both, so a stretch can be an hour shorter at its start than the picture suggests.
 
 ## Rules that must always hold
 1. A file that's saved fifty times between copies counts once, at the size it was last seen with.
@@ -17,6 +21,7 @@
 8. A kept team never loses its place to a group with no keep, even if the search is cut short.
 9. If a plan leaves no kept team out, adding its keep lines to the agreed file gives the same
    schedule again.
+10. No quiet stretch includes an hour in which its team changed a file.
 
 ## Other rules
 - A stopped watcher isn't "lost events". Its hours are unknown and set that week aside, but other
@@ -79,3 +84,9 @@
   `--keep-lines` writes a slash and the percent-encoded name, as in `/hr%20`, which any line may use.
 - "Unknown for every team" means every team that's yet to move.
 - If the last folder has gone and the agreed file names a moved team, the plan is of no teams.
+- A trade with a folder that has gone isn't shown, even if its team has moved.
+- An hour of the week is quiet for a team if some week saw all of it, and no week had a change or lost
+  events in it. A change counts even in an hour with a gap. One watched week is enough, though a plan
+  asks for two.
+- A stretch's length is in hours of the week, whatever the clocks do that night. So `all week` is 168
+  hours, and a longer `--quiet` gives `none`.
