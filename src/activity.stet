@@ -3,6 +3,7 @@ import zone { Zone }
 import ./history { History, Team }
 import ./hours { Hour }
 import ./leftover
+import ./quiet { Stretch, WeekHour }
 import ./wording
 
 // Has a line for each team and hour, unless the team is known to have been idle then.
@@ -88,3 +89,27 @@ fn week_of(team: Team, logged: [Hour], local: Zone) -> [[Cell; 24]; 7] {
 
   week
 }
+
+// Lists the stretches of at least `length` in which every team is quiet, and then each team's own.
+pub fn quiet_stretches(seen: History, local: Zone, length: Duration) -> Text {
+  found = quiet.find(seen, local, length)
+  var report = "All teams\n{stretch_lines(found.all_teams)}"
+  for at, team in seen.teams {
+    report.add("{wording.name(team.name)}\n{stretch_lines(found.by_team[at])}")
+  }
+
+  report
+}
+
+fn stretch_lines(stretches: [Stretch]) -> Text {
+  if stretches.is_empty() { return "  none\n" }
+  stretches.map(stretch => "  {stretch_text(stretch)}\n").join("")
+}
+
+fn stretch_text(stretch: Stretch) -> Text {
+  if stretch.hours == quiet.week_hours { return "all week" }
+  length = stretch.hours.with_noun("hour", "hours")
+  "{time_of_week(stretch.start)} to {time_of_week(stretch.end())}, {length}"
+}
+
+fn time_of_week(hour: WeekHour) -> Text { "{day_names[hour / 24]} {(hour % 24).zero_pad(2)}:00" }

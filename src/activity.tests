@@ -49,3 +49,17 @@ test "a quiet week doesn't hide a busy one before it" {
 
   expect by_week(log.history(), Zone.new_utc()).contains("Mon  ░░▒▒▓▓▓▓██··")
 }
+
+test "the quiet stretches name the teams as the pictures do, and in their order" {
+  var log = samples.idle(["tax", "odd\nname"], "2027-02-01 00:00", "2027-02-08 00:00")
+  log.change("2027-02-01 09:00", "tax/a", 1)
+  expect quiet_stretches(log.history(), Zone.new_utc(), 1h) == """
+    All teams
+      Mon 10:00 to Mon 09:00, 167 hours
+    tax
+      Mon 10:00 to Mon 09:00, 167 hours
+    odd\u{fffd}name
+      all week
+
+    """
+}

@@ -50,9 +50,14 @@ Hours is cli.Cli { log as "--log FOLDER", since as "--since DATE" }
 data Week {
   log: cli.File,      // the watcher's log
   since: time.Date?,  // leave out the days before this one
+  quiet: Length?,     // in place of the pictures, list the quiet stretches that last this long
 }
 
-Week is cli.Cli { log as "--log FOLDER", since as "--since DATE" }
+Week is cli.Cli {
+  log as "--log FOLDER"
+  since as "--since DATE"
+  quiet as "--quiet LENGTH"
+}
 
 data Plan {
   log: cli.File,  // the watcher's log
@@ -60,7 +65,7 @@ data Plan {
   windows: cli.File,  // a line for each allowed outage, such as 2027-02-06 22:00 4h
   speed: Speed,  // how fast files are copied, such as 40MB/s
   per_file: FileTime = 0s,  // the extra time that each file takes
-  lead: Lead = 24h,  // how long before a window the earlier copy starts
+  lead: Length = 24h,  // how long before a window the earlier copy starts
   weeks: Count = 2,  // how many weeks must have been watched throughout a window and its lead
   trade_days: Count = 3,  // teams that trade files on this many days move together
   agreed: cli.File?,  // a line for each thing that's been agreed: keep, avoid, limit or moved
@@ -76,7 +81,7 @@ Plan is cli.Cli {
 }
 
 type FileTime = Duration where it >= 0s, "can't be negative"
-type Lead = Duration where it > 0s, "must be more than zero"
+type Length = Duration where it > 0s, "must be more than zero"
 type Count = Int where it >= 1
 
 fn watch(share: Path, options: Watch) -> u8 {
@@ -139,7 +144,12 @@ fn print_hours(options: Hours) {
 
 fn print_week(options: Week) {
   local = zone.local(system.time_zone())
-  print(activity.by_week(load(options.log, options.since, local), local))
+  seen = load(options.log, options.since, local)
+  if options.quiet is some(length) {
+    print(activity.quiet_stretches(seen, local, length))
+  } else {
+    print(activity.by_week(seen, local))
+  }
 }
 
 fn read_agreed(file: cli.File?) -> List<agreed.Line> {
