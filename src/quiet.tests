@@ -11,7 +11,10 @@ fn clock(rule: Str) -> Zone { zone.parse_posix(rule) else panic("a valid rule") 
 fn ruled_out(log: Sample, rule: Str = "UTC0") -> List<Int> {
   seen = log.history()
   var found = List<Int>()
-  for hour, is_quiet in quiet_hours(seen.teams[0], seen.hours, clock(rule)) {
+  for hour, is_quiet in quiet_hours(
+    seen.teams[0],
+    seen.hours.map(hour => place_of(hour, clock(rule))),
+  ) {
     if not is_quiet { found.push(hour) }
   }
 
