@@ -521,6 +521,13 @@ test "a moved team's trade is only shown if it's regular, and the other is to mo
   expect not plan_around("moved payroll\nmoved hr").stdout.contains("Between")
 }
 
+test "a trade with a folder that has gone isn't shown, even if its team has moved" with scenarios {
+  var log = town_hall()
+  log.move("2026-12-12 20:00", "archive/x", "maps/x")
+  result = plan_around("moved archive", log)
+  expect result.stdout.contains("Already moved: archive.\n") and result.stdout.count("archive") == 1
+}
+
 test "a trade that isn't regular is only shown while both teams are to move" with scenarios {
   var log = two_weeks()
   log.move("2027-02-05 10:00", "hr/a", "tax/a")
