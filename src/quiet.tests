@@ -80,6 +80,12 @@ test "an hour that the clocks skip isn't seen, and one that they repeat counts b
   expect ruled_out(autumn, berlin) == [sunday_at_two]
 }
 
+test "an hour that the clocks skip a part of isn't seen either" {
+  chatham = "CHAST-12:45CHADT,M9.5.0/2:45,M4.1.0/3:45"  // from 02:45 to 03:45 on a Sunday
+  spring = samples.idle(["hr"], "2027-09-20 00:00", "2027-09-28 00:00")
+  expect ruled_out(spring, chatham) == [6 * 24 + 2, 6 * 24 + 3]
+}
+
 // The start and the length of each stretch, in a week that's quiet but for these hours.
 fn around(busy: [Int], length: Duration = 1us) -> List<(Int, Int)> {
   var is_quiet = [true; 168]

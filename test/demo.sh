@@ -26,6 +26,12 @@ grep -q '^Not scheduled: ' out
 test "$("$PROGRAM" week --log large/log | grep -c '^Sun  ····??')" = 64
 test "$("$PROGRAM" hours --log large/log --files | wc -l)" -gt 2000000
 
+# The overflow at 02:00 on one Sunday splits every team's weekend, and that of all teams.
+"$PROGRAM" week --log large/log --quiet 24h > out
+test "$(grep -vc '^  ' out)" = 65
+test "$(grep -cx '  Sun 03:00 to Mon 08:00, 29 hours' out)" = 65
+test "$(grep -cx '  Fri 17:00 to Sun 02:00, 33 hours' out)" = 62
+
 # Even when the search is cut short, a plan's keep lines give the same schedule again.
 plan_large() {
   "$PROGRAM" plan --log large/log --windows large/windows.txt --speed 40MB/s --agreed agreed "$@" \
