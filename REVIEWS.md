@@ -103,6 +103,8 @@ The code hasn't changed since the review above, so its bugs still stand. The num
 - **Unreadable folders, on the real kernel,** with a watcher that had to obey file modes. In 600
   random runs of renames, new modes, lag and overflows, a file was then saved in every folder. Each
   was logged or its team was unknown, but for three runs, which led to bug 8.
+- **A real watch of a whole hour.** It was seen throughout, and its files were right, with fifty saves
+  of one, a rename of 100,000, and saves half a second either side of each end.
 - **Running out of watches,** by making that system call fail under strace. It's a failure at the
   start, and lost events later, as it should be.
 - **Also the watcher:** a share of 63,000 folders, swaps and renames of folders that fill a batch, two
@@ -122,7 +124,9 @@ The code hasn't changed since the review above, so its bugs still stand. The num
   `mv ../scans hr/`, and then save files in hr/scans.
 - *Right:* hr's hours are unknown, since a folder that can't be read "is lost events for its own team"
   (NOTES.md, and rule 2). They are if hr/scans wasn't there before.
-- *Got:* no message, no change and no unseen path, in three runs of three.
+- *Got:* no message, no change and no unseen path, in three runs of three. A real hour in which 50 files
+  were saved there was listed by `week --quiet` as quiet for hr, and `plan --weeks 1 --lead 30m` gave
+  `Move hr in 0s`.
 
 **9. In a past week in which the clocks went back, an hour isn't judged.** It's like bug 1, but the
 window can be on any night, and it's the log that has the change of the clocks.
