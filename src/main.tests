@@ -710,3 +710,91 @@ test "--quiet goes by the local clock, and leaves out every unknown hour" with s
 
     """
 }
+
+const london = "GMT0BST,M3.5.0/1,M10.5.0"
+
+fn plan_in_london(log: Sample, outage: Str, options: Str = "") -> CommandResult {
+  var result = CommandResult {}
+  with_log(log, time_zone: london, () => {
+    write_file("windows", outage)
+    result = run_command("plan --log log --windows windows --speed 40MB/s {options}".trim())
+  })
+
+  result
+}
+
+fn december() -> Sample {
+  samples.idle(["maps"], "2026-12-07 00:00", "2027-01-04 00:00")
+}
+
+// The clocks go back on the 25th.
+fn october() -> Sample {
+  samples.idle(["maps"], "2026-10-11 23:00", "2026-11-09 00:00")
+}
+
+const survey_bytes = 900_000_000_000
+
+test "a lead in which the clocks go forward is judged from its start on the clock" with scenarios {
+  var log = december()
+  for day in ["2026-12-12", "2026-12-19", "2026-12-26", "2027-01-02"] {
+    log.change("{day} 08:30", "maps/survey", survey_bytes)
+  }
+
+  result = plan_in_london(log, "2037-03-29 09:00 2h")
+  expect result.exit_code == 3 and result.stdout.contains("BST: needs 6h 15m, which is 4h 15m more")
+  expect plan_in_london(log, "2037-03-22 09:00 2h").stdout.contains("Move maps in 0s\n")
+}
+
+test "a window in which the clocks go forward is judged to its end on the clock" with scenarios {
+  var log = december()
+  log.overflow("2026-12-20 06:00")
+  result = plan_in_london(log, "2037-03-28 22:00 8h")
+  expect result.exit_code == 3
+  expect result.stdout.contains("events were lost in the hour from Sun 2026-12-20 06:00 GMT")
+  expect plan_in_london(log, "2037-03-28 22:00 7h").exit_code == 0
+}
+
+test "a logged week in which the clocks went back is judged over an hour more" with scenarios {
+  var log = october()
+  log.change("2026-10-24 08:30", "maps/survey", survey_bytes)  // at 09:30 on the clock
+  expect plan_in_london(log, "2037-02-08 09:00 2h").stdout.contains("GMT: needs 6h 15m")
+
+  log = october()
+  log.overflow("2026-10-25 05:00")
+  expect plan_in_london(log, "2037-02-07 22:00 8h").stdout.contains("events were lost")
+}
+
+test "a week with a gap in the hour that the clocks add doesn't count toward --weeks"
+    with scenarios {
+  var log = december()
+  log.leave_gap("2026-12-19 08:00")
+  expect plan_in_london(log, "2037-03-29 09:00 2h", "--weeks 4").stdout
+    .contains("it was watched throughout in 3 weeks, of the 4 needed")
+}
+
+test "a lead that ends in an hour that the clocks repeated is judged over both" with scenarios {
+  var log = october()
+  log.change("2026-10-25 01:15", "maps/survey", survey_bytes)  // the second 01:15 of that night
+  expect plan_in_london(log, "2037-02-08 01:30 2h").stdout.contains("GMT: needs 6h 15m")
+  expect plan_in_london(log, "2037-02-08 01:00 2h").stdout.contains("Move maps in 0s\n")
+}
+
+test "where the clocks don't change, no hour is added to the lead or the window" with scenarios {
+  var log = samples.idle(["maps"], "2026-12-12 19:00", "2026-12-12 23:00")
+  log.change("2026-12-12 19:00", "maps/big", survey_bytes)
+  log.change("2026-12-12 20:00", "maps/small", 60_000_000)
+  log.overflow("2026-12-12 22:00")
+  result = plan_around("", log, "2037-03-28 21:00 1h\n")
+  expect result.exit_code == 0
+  expect result.stdout == """
+    Scheduled 1 of 1 team, copying at 1.0 MB/s.
+    The log runs from Sat 2026-12-12 19:00 UTC to Sat 2026-12-12 23:00 UTC.
+
+    Sat 2037-03-28 21:00 UTC, for 1h: 1m of copying
+      Start the earlier copy no sooner than Sat 2037-03-28 20:00 UTC.
+      Move maps in 1m
+        had it been        left to copy  time  saved in the window
+        Sat 2026-12-12  1 file, 60.0 MB    1m              0 files
+
+    """
+}
