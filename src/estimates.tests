@@ -94,3 +94,68 @@ test "the files saved in a window are counted over all of its hours" {
 
   expect worst_week(log, "22:30").interrupted == 3
 }
+
+// All of these change on the last Sundays of March and October.
+table Clocks      | rule: Str {
+  london          | "GMT0BST,M3.5.0/1,M10.5.0"
+  off_the_hour    | "STD-9:30DST,M3.5.0,M10.5.0/3"
+  by_half_an_hour | "STD-10:30DST-11,M3.5.0,M10.5.0"
+  by_two_hours    | "STD0DST-2,M3.5.0/1,M10.5.0/3"
+  at_midnight     | "STD4DST,M3.5.0/0,M10.5.0/0"
+}
+
+table Sunday | planned: Str | logged: Str {
+  usual      | "2037-02-08" | "2026-12-20"
+  forward    | "2037-03-29" | "2026-03-29"
+  back       | "2037-10-25" | "2026-10-25"
+}
+
+type Quarters = Int where 1 <= it <= 24
+
+// How long after that day's midnight the clock says it is.
+fn on_clock(moment: Moment, day: Str, local: Zone) -> Duration {
+  moment + 1s * local.offset_at(moment).seconds - at("{day} 00:00")
+}
+
+fn quarters_from(start: Moment, count: Int) -> List<Moment> {
+  List.filled_by(count, quarter => start + 15m * quarter)
+}
+
+test "whatever the clocks do, a week is judged over the real times on the clock, and no less" (
+  opening: Quarters,
+  lead: Quarters,
+  length: Quarters,
+) {
+  local = zone.parse_posix(each(Clocks.all).rule) else panic("a valid rule")
+  (planned, logged) = (each(Sunday.all).planned, each(Sunday.all).logged)
+  wall = Zone.new_utc().to_local(at("{planned} 00:00") - 2h + 15m * opening)
+  (:unique(start) | :ambiguous(start, _)) = local.to_moment(wall) else return
+  real = quarters_from(start - 15m * lead, lead + length).map(t => on_clock(t, planned, local))
+
+  // The log has the two days around that midnight, and a new file in each hour.
+  quarters = quarters_from(at("{logged} 00:00") - 24h, 4 * 48)
+  names = quarters.map(moment => copy "{moment}".first_bytes(16))
+  var log = samples.idle(["hr"], names[0], "{logged} 23:00")
+  for hour in 0..47 { log.change(names[4 * hour], "hr/{hour}", 1) }
+  seen = log.history()
+  weeks = rehearsals.of(Window { start, length: 15m * length }, 15m * lead, seen.hours, local)
+  [week] = weeks else panic("one week is logged")
+
+  // The hours from the first to the last that the clock or the elapsed time calls for.
+  earliest = real.min() else panic("there's a lead")
+  first = quarters.find_where(t => {
+    on_clock(t, logged, local) >= earliest or t >= week.start - 15m * lead
+  })
+
+  ends = [lead, lead + length].map(count => {
+    latest = real[..count].max() else panic("there's a lead")
+    quarters.find_last_where(t => {
+      on_clock(t, logged, local) <= latest or t < week.start + 15m * (count - lead)
+    })
+  })
+
+  (some(from), [some(copied_to), some(to)]) = (first, ends) else panic("it's all logged")
+  expect (week.last_copy, week.closed_by) == (seen.hours[from / 4], seen.hours[to / 4] + 1)
+  :known(_, worst) = estimate(seen.teams[0], weeks, copier, 1) else panic("it was all seen")
+  expect worst.left.files == copied_to / 4 - from / 4 + 1
+}
