@@ -11,7 +11,8 @@
 ## Rules that must always hold
 1. A file that's saved fifty times between copies counts once, at the size it was last seen with.
 2. An hour that the watcher didn't see all of is never passed off as quiet.
-3. No window is given more estimated copying than it can hold.
+3. No window is given more estimated copying than it can hold, or is booked over lost events,
+   whatever the clocks do.
 4. Teams that regularly trade files move in the same window, or not at all, while both are yet to
    move.
 5. No team that's yet to move is left out of the schedule while a known window that the agreed lines
@@ -64,6 +65,9 @@
   and at the minute of the opening.
 - Weeks are compared at the same time on the local clock. A window at a time that the clocks skip is
   refused, and one at a time that they repeat means the first.
+- Each week is judged over every time on the clock that the real lead and window cover, and never
+  over less than their real lengths. A time that a logged week had twice counts both times, so if the
+  lead ends then, the leftover work is the more of the two.
 - A window that has already begun is skipped, with a warning. Windows that overlap are refused.
 - A move is a rename between teams. It's also a new file that keeps an older date, if within a minute
   one of its name is removed from another team, or goes to an excluded folder or out of the share.

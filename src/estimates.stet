@@ -3,7 +3,7 @@ import ./coverage { Missed }
 import ./history { Team }
 import ./hours { Hour }
 import ./leftover { Work }
-import ./rehearsals { Rehearsal }
+import ./rehearsals { Opening, Rehearsal }
 
 // A time in microseconds. Unlike a Duration, it's exact for any amount of copying.
 pub type Micros = i128 where it >= 0
@@ -75,20 +75,37 @@ fn is_whole(team: Team, rehearsal: Rehearsal) -> Bool {
   true
 }
 
+// Whether there's time for what the team had left to copy at an opening, and by the end of its
+// hour.
+spec fn Copier.covers(self, time: Int, team: Team, last_copy: Hour, opening: Opening) -> Bool {
+  time >= @time_for(team.work_in(last_copy, opening.by))
+    and time >= @time_for(team.work_in(last_copy, opening.hour, opening.past))
+}
+
+fn left_at(team: Team, last_copy: Hour, opening: Opening, copier: Copier) -> Work {
+  require last_copy <= opening.hour
+  claim copier.covers(copier.time_for(result), team, last_copy, opening)
+
+  var left = team.work_in(last_copy, opening.by)
+
+  // If the window opens partway through an hour, what that hour removed may still have been there.
+  if not team.changes_in(opening.hour, opening.by).is_empty() {
+    left = copier.slower_of(left, team.work_in(last_copy, opening.hour))
+    left = copier.slower_of(left, team.work_in(last_copy, opening.hour, opening.past))
+  }
+
+  left
+}
+
 fn rehearse(team: Team, rehearsal: Rehearsal, copier: Copier) -> Week {
   claim result.is_whole == was_seen(team, rehearsal)
   claim result.time == copier.time_for(result.left)
-  claim result.time >= copier.time_for(team.work_in(rehearsal.last_copy, rehearsal.open_by))
-  claim result.time
-    >= copier.time_for(team.work_in(rehearsal.last_copy, rehearsal.opens, rehearsal.past))
+  claim copier.covers(result.time, team, rehearsal.last_copy, rehearsal.opens)
+  claim copier.covers(result.time, team, rehearsal.last_copy, rehearsal.opens_again)
 
-  var left = team.work_in(rehearsal.last_copy, rehearsal.open_by)
-
-  // If the window opens partway through an hour, what that hour removed may still have been there.
-  if not team.changes_in(rehearsal.opens, rehearsal.open_by).is_empty() {
-    left = copier.slower_of(left, team.work_in(rehearsal.last_copy, rehearsal.opens))
-    left =
-      copier.slower_of(left, team.work_in(rehearsal.last_copy, rehearsal.opens, rehearsal.past))
+  var left = left_at(team, rehearsal.last_copy, rehearsal.opens, copier)
+  if rehearsal.opens_again != rehearsal.opens {
+    left = copier.slower_of(left, left_at(team, rehearsal.last_copy, rehearsal.opens_again, copier))
   }
 
   Week {
@@ -96,7 +113,7 @@ fn rehearse(team: Team, rehearsal: Rehearsal, copier: Copier) -> Week {
     is_whole: is_whole(team, rehearsal),
     left,
     time: copier.time_for(left),
-    interrupted: team.work_in(rehearsal.opens, rehearsal.closed_by).files,
+    interrupted: team.work_in(rehearsal.opens.hour, rehearsal.closed_by).files,
   }
 }
 
@@ -106,8 +123,8 @@ pub fn estimate(team: Team, weeks: [Rehearsal], copier: Copier, min_weeks: Int) 
   claim (result is :known(_, _)) == is_well_known(team, weeks, min_weeks)
   claim if result is :known(_, worst) {
     every week in weeks {
-      worst.time >= copier.time_for(team.work_in(week.last_copy, week.open_by))
-        and worst.time >= copier.time_for(team.work_in(week.last_copy, week.opens, week.past))
+      copier.covers(worst.time, team, week.last_copy, week.opens)
+        and copier.covers(worst.time, team, week.last_copy, week.opens_again)
     }
   }
 

@@ -5,43 +5,99 @@ import zone { LocalTime, Zone }
 import ./hours { Hour, Minutes }
 import ./windows { Window }
 
+// A moment at which the final copy would have begun.
+pub data Opening {
+  hour: Hour,     // the hour that it's in
+  past: Minutes,  // how far into that hour
+  by: Hour,       // that hour, or the next if it isn't on the hour
+} where hour <= by, (past == 0) == (hour == by)
+
+spec fn Opening.is_at(self, moment: Moment) -> Bool {
+  0 <= moment.micros() - @hour * 1h.micros() < 1h.micros()
+    and 0 <= @hour * 1h.micros() + @past * 1m.micros() - moment.micros() < 1m.micros()
+    and 0 <= @by * 1h.micros() - moment.micros() < 1h.micros()
+}
+
+fn opening_at(moment: Moment) -> Opening {
+  claim result.is_at(moment)
+
+  Opening {
+    hour: hours.containing(moment),
+    past: hours.minutes_past(moment),
+    by: hours.first_from(moment),
+  }
+}
+
 // The log is kept by the hour, so the times are rounded outward to whole hours.
 pub data Rehearsal {
   start: Moment,
   last_copy: Hour,  // the hour in which the copy before the final one begins
-  opens: Hour,      // the hour in which the window begins
-  past: Minutes,    // how far into that hour
-  open_by: Hour,    // that hour, or the next if it doesn't begin on the hour
+  opens: Opening,
+  opens_again: Opening,  // the same, unless the clocks went back and repeated the lead's end
   closed_by: Hour,
-} where last_copy <= opens <= open_by <= closed_by, (past == 0) == (opens == open_by)
+} where last_copy <= opens.hour <= opens_again.hour, opens.by <= opens_again.by <= closed_by
 
-// Whether its hours are those of a window of this length with this lead, each end being rounded
-// outward by less than an hour.
+// Whether it opens at its start, and its hours hold all of a window of this length with this lead.
 pub spec fn Rehearsal.spans(self, length: Duration, lead: Duration) -> Bool {
-  hour = 1h.micros()
-  0 <= (@start - lead).micros() - @last_copy * hour < hour
-    and 0 <= @start.micros() - @opens * hour < hour
-    and 0 <= @opens * hour + @past * 1m.micros() - @start.micros() < 1m.micros()
-    and 0 <= @open_by * hour - @start.micros() < hour
-    and 0 <= @closed_by * hour - (@start + length).micros() < hour
+  @opens.is_at(@start)
+    and @last_copy * 1h.micros() <= (@start - lead).micros()
+    and (@start + length).micros() <= @closed_by * 1h.micros()
 }
 
-fn rehearsal_at(start: Moment, length: Duration, lead: Duration) -> Rehearsal {
-  require length > 0s, lead >= 0s
-  claim result.start == start and result.spans(length, lead)
+// The times on the clock that a window and its lead cover.
+data ClockTimes { earliest: LocalTime, last_of_lead: LocalTime, latest: LocalTime }
+
+fn clock_times(window: Window, lead: Duration, local: Zone) -> ClockTimes {
+  // If the clocks go back, the earliest or the latest time may be on either side of the change.
+  var from = window.start - lead
+  var moments: List<Moment> = [from, window.end() - 1us]
+  while local.next_change(from) is some(change) and change < window.end() {
+    moments.extend([change - 1us, change])
+    from = change
+  }
+
+  shown = moments.map(moment => local.to_local(moment)).sorted_by(wall => (wall.date, wall.time))
+  ClockTimes {
+    earliest: shown[0],
+    last_of_lead: local.to_local(window.start - 1us),
+    latest: shown[shown.size - 1],
+  }
+}
+
+// When the clock first reached a time, and when it last left it behind.
+data Passing { reached: Moment, left: Moment }
+
+// A LocalTime stands for a millisecond. Returns none if the week is outside the calendar.
+fn passing(wall: LocalTime, weeks_later: Int, local: Zone) -> Passing? {
+  match local.to_moment(try wall.plus(168h * weeks_later)) {
+    :unique(moment) => Passing { reached: moment, left: moment + 1ms }
+    :ambiguous(first, second) => Passing { reached: first, left: second + 1ms }
+    :skipped(before, _) =>
+      local.next_change(before).map(change => Passing { reached: change, left: change })
+  }
+}
+
+// The lead and the window last from `from` to `to`, and the lead ends at `start` or at `lead_end`.
+fn rehearsal_at(from: Moment, start: Moment, lead_end: Moment, to: Moment) -> Rehearsal {
+  require from <= start <= lead_end <= to
+
+  // Each end is rounded outward by less than an hour.
+  claim 0 <= from.micros() - result.last_copy * 1h.micros() < 1h.micros()
+  claim 0 <= result.closed_by * 1h.micros() - to.micros() < 1h.micros()
+  claim result.start == start and result.opens.is_at(start) and result.opens_again.is_at(lead_end)
 
   Rehearsal {
     start,
-    last_copy: hours.containing(start - lead),
-    opens: hours.containing(start),
-    past: hours.minutes_past(start),
-    open_by: hours.first_from(start),
-    closed_by: hours.first_from(start + length),
+    last_copy: hours.containing(from),
+    opens: opening_at(start),
+    opens_again: opening_at(lead_end),
+    closed_by: hours.first_from(to),
   }
 }
 
 // Returns the window's rehearsals that reach into the `logged` hours, oldest first. They're at the
-// same time on the clock, since an office keeps to the clock when it changes for the summer.
+// same time on the clock, since an office keeps to the clock when it changes for the summer. Each
+// has every time on the clock that the real lead and window cover, and is no shorter than they are.
 //
 // If a lead or a window is longer than a week, those that only repeat a part of another's logged
 // hours may be left out.
@@ -52,6 +108,7 @@ pub fn of(window: Window, lead: Duration, logged: [Hour], local: Zone) -> List<R
   first = logged.first() else return []
   last = logged[logged.size - 1]
   wall = local.to_local(window.start)
+  real = clock_times(window, lead, local)
   var found = List<Rehearsal>()
   for week in weeks_to(first, wall.date, local) - 1..=weeks_to(last, wall.date, local) + 1 {
     date = wall.date.plus_days(7 * week) else continue
@@ -59,7 +116,10 @@ pub fn of(window: Window, lead: Duration, logged: [Hour], local: Zone) -> List<R
       :unique(moment) | :ambiguous(moment, _) | :skipped(_, moment) => moment
     }
 
-    rehearsal = rehearsal_at(start, window.length, lead)
+    from = min(start - lead, passing(real.earliest, week, local)?.reached else start)
+    lead_end = max(start, passing(real.last_of_lead, week, local)?.left else start)
+    to = max(start + window.length, passing(real.latest, week, local)?.left else start)
+    rehearsal = rehearsal_at(from, start, lead_end, max(lead_end, to))
     if rehearsal.last_copy <= last and first < rehearsal.closed_by { found.push(rehearsal) }
   }
 

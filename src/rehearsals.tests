@@ -31,14 +31,16 @@ test "a time that the clocks skip is rehearsed an hour on, and one they repeat a
 test "parts of hours are rounded outward" {
   start = at("2027-02-06 22:30")
   opens = hour_at("2027-02-06 22:00")
-  expect rehearsal_at(start, 1h, 2h) == Rehearsal {
-    start,
-    last_copy: opens - 2,
-    opens,
-    past: 30,
-    open_by: opens + 1,
-    closed_by: opens + 2,
-  }
+  opening = Opening { hour: opens, past: 30, by: opens + 1 }
+  expect of(Window { start, length: 1h }, 2h, [opens], Zone.new_utc()) == [
+    Rehearsal {
+      start,
+      last_copy: opens - 2,
+      opens: opening,
+      opens_again: opening,
+      closed_by: opens + 2,
+    },
+  ]
 }
 
 test "no week is missed" (days_ahead: u8, minute: u16, lead_hours: u8, logged_hours: u16) {
