@@ -163,6 +163,23 @@ test "a folder is unseen for as long as it can't be read" {
   expect work_seen().files == 1
 }
 
+test "a folder that can't be read is unseen, though it took the place of an empty one" {
+  io.make_folders("share/hr/scans")
+  io.make_folders("scans")
+  file_details.chmod("scans", each(0, 0o300, 0o600))
+  watch_while(() => {
+    as_owner(() => io.rename("scans", "share/hr/scans"))
+    pause(130s)
+    file_details.chmod("share/hr/scans", 0o700)
+    pause(1m)
+    save("hr/scans/a", 3)
+  })
+
+  expect batches().map(batch => batch.unseen.join(" ")) == ["hr/scans", "hr/scans", "hr/scans", ""]
+  expect Log.lines.count(line => line.contains("can't watch hr/scans,")) == 1
+  expect work_seen().files == 1 and entries().all(entry => entry is :watched(_))
+}
+
 test "a folder that can be listed but not entered stays unseen" {
   io.make_folders("share/hr/private")
   file_details.chmod("share/hr/private", 0)

@@ -13,8 +13,9 @@ wait_for() {
 }
 
 # start LOG [OPTION...]: starts a watcher, and waits until it's watching.
+launcher=
 start() {
-  "$PROGRAM" watch share --log "$@" 2> "$1.err" &
+  $launcher "$PROGRAM" watch share --log "$@" 2> "$1.err" &
   watcher=$!
   wait_for grep -qs watching "$1.err"
 }
@@ -89,6 +90,20 @@ for log in deep still_deep; do
   expect_in out 'tax: unknown, as tax/000'
 done
 rm -r share/tax/000*
+
+# A folder that can't be read takes the place of an empty one. Root has to give up its right to read
+# everything for this.
+mkdir share/hr/scans scans
+chmod 300 scans
+if [ "$(id -u)" = 0 ]; then launcher='setpriv --bounding-set=-dac_override,-dac_read_search'; fi
+start locked
+launcher=
+mv scans share/hr/
+stop
+rmdir share/hr/scans
+expect_in locked.err "can't watch hr/scans"
+"$PROGRAM" hours --log locked > out
+expect_in out "hr: unknown, as hr/scans couldn't be watched"
 
 # The share's own path counts toward Linux's limit, even if it's reached by a link. However the two
 # add up, a file is logged, or its team is unknown, or the share is refused.
