@@ -233,6 +233,72 @@ test "whatever its folders' modes, a file is logged or its team is unseen" (step
   expect work_seen().files == 1 or last.unseen.any(path => teams.of(path) == "hr")
 }
 
+table Spot   | path: Str {
+  team       | "share/tax"
+  ours       | "share/hr/a"
+  in_ours    | "share/hr/a/b"
+  theirs     | "share/finance/a"
+  outside    | "outside"
+  in_outside | "outside/b"
+}
+
+fn Spot.full_path(self) -> Path { in_share(".", @path) }
+
+type FolderStep =
+  | make(Spot, Mode)
+  | lock(Spot, Mode)
+  | remove(Spot)
+  | rename(Spot, Spot)
+  | swap(Spot, Spot)
+  | rest(Bool)
+
+type FolderSteps = List<FolderStep> where it.size <= 12
+
+fn take_folder_step(step: FolderStep) {
+  match step {
+    :make(spot, mode) => file_details.make_folder(spot.full_path(), mode.bits)
+    :lock(spot, mode) => file_details.chmod(spot.full_path(), mode.bits)
+    :remove(spot) => io.remove_tree(spot.full_path())
+    :rename(from, to) => io.rename(from.full_path(), to.full_path())
+    :swap(one, other) => _ = io.swap(one.full_path(), other.full_path())
+    :rest(_) => {}
+  }
+}
+
+test "however folders come and go, a save in any of them is logged or its team is unseen" (
+  modes: [Mode; 2],
+  steps: FolderSteps,
+) {
+  for spot in [Spot.team, :ours, :theirs, :outside] { io.make_folders(spot.full_path()) }
+  file_details.chmod("share/finance/a", modes[0].bits)
+  file_details.chmod("outside", modes[1].bits)
+  var watcher = start("share", "log", [])
+  for step in steps + [:rest(true)] {
+    as_owner(() => take_folder_step(step))
+    if step is :rest(ends_batch) {
+      watcher.catch_up()
+      if ends_batch { watcher.end_batch() }
+    }
+  }
+
+  var saved = List<Text>()
+  as_owner(
+    () => for entry in io.walk("share", _ => true) {
+      if entry.stat.kind == :folder { saved.push("{entry.name}/new") }
+    }
+  )
+
+  for path in saved { as_owner(() => save(path, 3)) }
+  watcher.catch_up()
+  watcher.end_batch()
+  last = batches().last() else panic("a batch has just ended")
+  expect saved.size >= 2 and entries().all(entry => entry is :watched(_))
+  for path in saved {
+    expect last.changes.has(Change { path, size: 3 })
+      or last.unseen.any(hidden => teams.of(hidden) == teams.of(path))
+  }
+}
+
 test "a folder that was made in a locked one stays unseen until the watch tries it again" {
   io.make_folders("share/hr/outer")
   var watcher = start("share", "log", [])
