@@ -23,6 +23,7 @@
 9. If a plan leaves no kept team out, adding its keep lines to the agreed file gives the same
    schedule again.
 10. No quiet stretch includes an hour in which its team changed a file.
+11. A team with a folder that can't be watched is never passed off as quiet.
 
 ## Other rules
 - A stopped watcher isn't "lost events". Its hours are unknown and set that week aside, but other

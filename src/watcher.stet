@@ -132,7 +132,7 @@ fn Watcher.read_events(edit self, wait: Duration) -> Size {
       }
       :unreadable => @add_unreadable(change.name)
       else => {
-        if change.is_folder { @note_retry(change.name) }
+        if change.is_folder { @note_folder(change) }
         @pending.note(change)
         if is_overdue { @overdue.note(change) }
         found = @spotter.note(change, now, path => modified(@share, path))
@@ -183,9 +183,17 @@ fn Watcher.add_unreadable(edit self, name: [u8]) {
 
 // The watch tries a folder again at an event on the folder itself, and after a loss. One that
 // becomes readable in any other way, as when a folder above it is unlocked, still isn't watched.
-fn Watcher.note_retry(edit self, name: [u8]) {
-  edit was_retried = @unreadable.get(system.decode_file_name(name)) else return
-  was_retried = true
+//
+// If the try fails at a path that had a watch already, as when a folder takes the place of an empty
+// one, the watch doesn't say so. So this looks for itself.
+fn Watcher.note_folder(edit self, change: unix.Change) {
+  folder = system.decode_file_name(change.name)
+  if change.kind is not :created | :moved_here and not @unreadable.has(folder) { return }
+  if tasks.uncanceled(forever, () => is_unreadable(@share, folder, was_retried: true)) {
+    @add_unreadable(change.name)
+  } else if edit @unreadable.get(folder) is some(was_retried) {
+    was_retried = true
+  }
 }
 
 // If a link has taken the place of a folder on the way, whatever it leads to is another file.
@@ -199,7 +207,7 @@ fn modified(share: Path, path: Str) -> Moment? {
   file.modified.moment()
 }
 
-fn is_still_unreadable(share: Path, folder: Str, was_retried: Bool) -> Bool {
+fn is_unreadable(share: Path, folder: Str, was_retried: Bool) -> Bool {
   _ = io.Folder.open_to_read(share).list_names(folder) catch e {
     return e.reason is not :missing | :not_folder | :link
   }
@@ -255,7 +263,7 @@ fn Watcher.end_batch(edit self) {
   @pending = replace(edit @overdue, Pending {})
   @spotter.forget_old(@from)
   share = @share
-  @unreadable.retain((folder, was_retried) => is_still_unreadable(share, folder, was_retried))
+  @unreadable.retain((folder, was_retried) => is_unreadable(share, folder, was_retried))
 }
 
 fn Watcher.list_teams(self) -> List<Text> {

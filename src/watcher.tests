@@ -167,17 +167,41 @@ test "a folder that can't be read is unseen, though it took the place of an empt
   io.make_folders("share/hr/scans")
   io.make_folders("scans")
   file_details.chmod("scans", each(0, 0o300, 0o600))
-  watch_while(() => {
-    as_owner(() => io.rename("scans", "share/hr/scans"))
-    pause(130s)
-    file_details.chmod("share/hr/scans", 0o700)
-    pause(1m)
-    save("hr/scans/a", 3)
-  })
+  var watcher = start("share", "log", [])
+  as_owner(() => io.rename("scans", "share/hr/scans"))
+  tasks.cancel_when(
+    () => watcher.record(),
+    () => {
+      pause(130s)
+      file_details.chmod("share/hr/scans", 0o700) catch _ { panic("the folder is there") }
+      pause(1m)
+      save("hr/scans/a", 3) catch _ { panic("the folder is open") }
+    },
+  )
 
   expect batches().map(batch => batch.unseen.join(" ")) == ["hr/scans", "hr/scans", "hr/scans", ""]
   expect Log.lines.count(line => line.contains("can't watch hr/scans,")) == 1
   expect work_seen().files == 1 and entries().all(entry => entry is :watched(_))
+}
+
+test "a locked folder stays unseen if the watch tries it again in vain, and doesn't say so" {
+  io.make_folders("share/hr/scans")
+  file_details.chmod("share/hr/scans", 0)
+  var watcher = start("share", "log", [])
+  file_details.chmod("share/hr", 0)
+  as_owner(() => file_details.chmod("share/hr/scans", 0o700))
+
+  // Linux gives just this event while the empty folder that it replaced is still open somewhere.
+  watcher.note_folder(unix.Change {
+    id: 1,
+    kind: :metadata_changed,
+    is_folder: true,
+    name: "hr/scans".bytes,
+  })
+
+  file_details.chmod("share/hr", 0o700)
+  for _ in 0..2 { watcher.end_batch() }
+  expect batches().map(batch => batch.unseen.join(" ")) == ["hr/scans", "hr/scans"]
 }
 
 test "a folder that can be listed but not entered stays unseen" {
