@@ -744,6 +744,53 @@ fn copy_with_date(from: Path, to: Path) {
   file_details.set_times(to, original.modified, original.modified)
 }
 
+// Writes in place, and makes the file if it's missing.
+fn write_over(path: Path) {
+  var file = io.open_to_write(path)
+  file.resize(0)
+  file.add("new")
+}
+
+// As `cp -p` does, with an original that's this old.
+fn copy_over(path: Path, age: Duration = 24h) {
+  write_over(path)
+  date = system.FileTime.of(Clock.now() - age)
+  file_details.set_times(path, date, date)
+}
+
+test "a copy that overwrites the last one is a move" {
+  watch_either_way(() => {
+    copy_over("share/finance/old")
+    io.remove("share/hr/old")
+  })
+
+  expect moves_seen() == [moves.Move { from: "hr/old", to: "finance/old", kind: :copied }]
+}
+
+test "a file isn't a copy if it's only saved, opened, given a mode or a date, or put back" {
+  Fs.files["share/finance/backup"] = [1]
+  watch_either_way(() => {
+    match each(0..5) {
+      0 => write_over("share/finance/old")
+      1 => Watch.after(0s, :closed_after_write, "share/finance/old")
+      2 => file_details.chmod("share/finance/old", 0o600)
+      3 => {
+        date = system.FileTime.of(Clock.now() - 24h)
+        file_details.set_times("share/finance/old", date, date)
+      }
+      else => {
+        write_over("share/finance/old")
+        io.rename("share/finance/backup", "share/finance/old")
+      }
+    }
+
+    pause(1s)
+    io.remove("share/hr/old")
+  })
+
+  expect moves_seen().is_empty()
+}
+
 test "a file that's moved into a folder made just before is a move" {
   watch_lagging(() => {
     save("hr/export", 5)

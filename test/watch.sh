@@ -135,10 +135,14 @@ echo notes > share/hr/case/notes
 touch -d yesterday share/hr/leave
 touch -d yesterday share/hr/synced
 echo 1 > share/hr/export
+touch -d yesterday share/hr/weekly share/hr/own
+touch -d 'last week' share/tax/weekly share/tax/own
 start moves
 mv share/hr/rota share/hr/case share/tax
 cp -p share/hr/leave share/tax && rm share/hr/leave  # as mv does between two disks
 cp -p share/hr/synced share/tax/.part && mv share/tax/.part share/tax/synced && rm share/hr/synced
+cp -p share/hr/weekly share/tax && rm share/hr/weekly
+: >> share/tax/own && chmod 600 share/tax/own && rm share/hr/own
 kill -STOP "$watcher"
 mkdir share/tax/today && mv share/hr/export share/tax/today
 kill -CONT "$watcher"
@@ -149,7 +153,9 @@ expect_in out '{"from":"hr/case","to":"tax/case","kind":"folder"}'
 expect_in out '{"from":"hr/leave","to":"tax/leave","kind":"copied"}'
 expect_in out '{"from":"hr/synced","to":"tax/synced","kind":"copied"}'
 expect_in out '{"from":"hr/export","to":"tax/today/export","kind":"file"}'
+expect_in out '{"from":"hr/weekly","to":"tax/weekly","kind":"copied"}'
 expect_in out '{"path":"tax/case/notes","size":6}'
+if grep -F '"from":"hr/own"' out; then exit 1; fi
 
 # A recycle bin isn't a team, though a team may have a folder of that name.
 mkdir share/.recycle share/hr/.recycle
