@@ -887,6 +887,96 @@ test "however a file or a folder is renamed, a team that removes one of its name
   expect trade_seen() == if team == "hr" { [] } else { ["hr to finance"] }
 }
 
+// Three teams may each have a file of one name.
+type Team = finance | hr | law
+type Act = copy_in | save | open | chmod | remove | bin
+
+type Turn = act(Team, Act) | wait(is_long: Bool)
+type Turns = List<Turn> where it.size <= 10
+
+data Done { team: Team, act: Act, second: Int }
+
+fn Done.writes(self) -> Bool { @act is :copy_in | :save }
+fn Done.removes(self) -> Bool { @act is :remove | :bin }
+
+// Leaves out the acts that would have no file to work on.
+fn timeline(take has_one: [Bool; 3], turns: [Turn]) -> List<Done> {
+  var done = List<Done>(), second = 0
+  for turn in turns {
+    match turn {
+      :wait(is_long) => second += if is_long { 35 } else { 4 }  // These never add up to 10 or 60.
+      :act(team, act) => {
+        next = Done { team, act, second }
+        if not next.writes() and not has_one[Int(team)] { continue }
+        has_one[Int(team)] = not next.removes()
+        done.push(next)
+      }
+    }
+  }
+
+  done
+}
+
+fn carry_out(done: [Done]) {
+  began = Clock.now()
+  for next in done {
+    pause(max(began + 1s * next.second - Clock.now(), 20ms))
+    path = in_share("share", "{next.team}/form")
+    match next.act {
+      :copy_in => copy_over(path)
+      :save => write_over(path)
+      :open => Watch.after(0s, :closed_after_write, "share/{next.team}/form")
+      :chmod => file_details.chmod(path, 0o600)
+      :remove => io.remove(path)
+      :bin => io.rename(path, "bin")
+    }
+  }
+}
+
+// The positions of the copies that other teams still had when a file was removed.
+fn copies_at(removal: Int, done: [Done]) -> List<Int> {
+  Team.all.filter(team => team != done[removal].team).filter_map(team => {
+    at = try done[..removal].find_last_where(
+      it => it.team == team and (it.writes() or it.removes())
+    )
+    if done[at].act is :copy_in { Int(at) } else { none }
+  })
+}
+
+test "whatever teams do to files of one name, the moves are the handovers" (
+  has_one: [Bool; 3],
+  turns: Turns,
+) {
+  for at, team in Team.all {
+    Fs.files["share/{team}/{if has_one[at] { "form" } else { "old" }}"] = [1]
+  }
+
+  done = timeline(has_one, turns)
+  watch_while(() => carry_out(done))
+
+  // A copy that an earlier removal may have been matched with is neither here nor there.
+  var possible = List<Text>(), certain = List<Team>()
+  for at, removal in done {
+    if not removal.removes() { continue }
+    copies = copies_at(at, done)
+    possible.append(copies.map(made => "{removal.team} to {done[made].team}"))
+    is_certain = copies.any(made => {
+      removal.second - done[made].second < 60 and not done[made..at].any(it => it.removes())
+    })
+
+    if is_certain { certain.push(removal.team) }
+  }
+
+  trade = trade_seen()
+  for pair in trade {
+    expect trade.count(it => it == pair) <= possible.count(it => it == pair)
+  }
+
+  for team in Team.all {
+    expect trade.count(pair => pair.starts_with("{team} ")) >= certain.count(it => it == team)
+  }
+}
+
 // Any of these can be a file, a folder or a link.
 table Place | path: Str {
   a         | "hr/a"
