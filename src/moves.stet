@@ -3,10 +3,12 @@
 // The kernel pairs the halves of a rename. But a move between two disks, or two of a desktop's
 // network drives, is a copy and then a removal. That's recognized by the file's name, and by the
 // copy's keeping the original's date, which a lock file or a fresh export of that name wouldn't.
+// The copy may be a new file, or be written over an old one.
 // An original that goes to a recycle bin leaves half of a rename, which does for the removal.
 import system
 import unix
 import ./teams
+import ./writes { Write, Writes }
 
 pub type Kind = file | folder | copied
 
@@ -26,8 +28,9 @@ data Arrival { path: Text, first: Moment, last: Moment, was_listed: Bool }
 data Departure { path: Text, at: Moment, if_unpaired: Move? }
 
 pub type Spotter {
-  departures: Map<Int, Departure> = Map(),  // by the number that the kernel gives each rename
+  departures: Map<Int, Departure> = Map(),       // by the number that the kernel gives each rename
   arrivals: Map<(Text, Bool), Arrival> = Map(),  // by `key`
+  writes: Writes = Writes.new(),
   listing: (Text, Text)? = none,  // the old and new paths of an old folder that was just renamed
   old_folders: Map<Text, Moment> = Map(),  // those that were listed, and then found to be renamed
   swept: Moment = Moment.epoch(),
@@ -57,6 +60,7 @@ pub fn Spotter.note(
   path = system.decode_file_name(change.name)
   is_folder = change.is_folder
   if not change.was_listed { @listing = none }
+  if not is_folder and not change.was_listed { @writes.note(path, change.kind, now) }
   match change.kind {
     :moved_here if @departures.swap_remove(change.move_id) is some(departure) => {
       is_new = @follow(departure.path, path, is_folder, now)
@@ -77,15 +81,16 @@ pub fn Spotter.note(
         renamed(path, to, is_folder)
       } else {
         @copy_of(path, is_folder, now, modified)
+          .map(made => Move { from: path, to: made.path, kind: :copied })
       }
 
       @departures[change.move_id] = Departure { path, at: now, if_unpaired }
     }
 
     // A folder's files are removed one by one, and each of those is a move.
-    :removed => if not is_folder and @copy_of(path, false, now, modified) is some(move) {
-      _ = @arrivals.swap_remove(key(path, false))
-      return move
+    :removed => if not is_folder and @copy_of(path, false, now, modified) is some(made) {
+      @use_up(made.path)
+      return Move { from: path, to: made.path, kind: :copied }
     }
 
     // A large file may take many minutes to copy.
@@ -110,6 +115,7 @@ fn Spotter.is_in_old_folder(self, path: Str) -> Bool {
 // A copy is often made under a temporary name, and is no less new when it's renamed. Returns
 // whether what was renamed is new.
 fn Spotter.follow(edit self, from: Str, to: Str, is_folder: Bool, now: Moment) -> Bool {
+  if not is_folder { @writes.rename(from, to, now) }
   if @namesake(from, is_folder)?.path != from { return false }
   seen = @arrivals.swap_remove(key(from, is_folder)) else panic("it was just found")
   @arrivals[key(to, is_folder)] = Arrival { ..seen, path: to, last: now }
@@ -126,17 +132,33 @@ fn Spotter.take_listed(edit self, from: Str, is_folder: Bool, now: Moment) -> Te
   to
 }
 
+fn is_copy(made: Write, original: Str, now: Moment, modified: fn(Str) -> Moment?) -> Bool {
+  between_teams(original, made.path, :copied) is not none
+    and now - made.last <= patience
+    and modified(made.path) is some(date)
+    and date <= made.first - slack
+}
+
 fn Spotter.copy_of(
-  self,
+  edit self,
   original: Str,
   is_folder: Bool,
   now: Moment,
   modified: fn(Str) -> Moment?,
-) -> Move? {
-  seen = try @namesake(original, is_folder)
-  move = try between_teams(original, seen.path, :copied)
-  if now - seen.last > patience or (try modified(seen.path)) > seen.first - slack { return none }
-  move
+) -> Write? {
+  if @namesake(original, is_folder) is some(seen) {
+    made = Write { path: seen.path, first: seen.first, last: seen.last }
+    if is_copy(made, original, now, modified) { return made }
+  }
+
+  if is_folder { return none }
+  @writes.find_copy(original, made => is_copy(made, original, now, modified))
+}
+
+// A copy has just one original.
+fn Spotter.use_up(edit self, path: Str) {
+  if @arrivals.get(key(path, false))?.path == path { _ = @arrivals.swap_remove(key(path, false)) }
+  _ = @writes.remove(path)
 }
 
 // Returns the moves that renames with no second half stand for, each once. The halves come
@@ -156,5 +178,6 @@ pub fn Spotter.forget_old(edit self, now: Moment) {
   @swept = now
   @departures.retain((_, departure) => now - departure.at <= patience)
   @arrivals.retain((_, seen) => now - seen.last <= patience)
+  @writes.forget_before(now - patience)
   @old_folders.retain((_, found) => now - found <= patience)
 }

@@ -39,6 +39,7 @@ test "half a move is forgotten" {
   _ = spotter.note(event(:created, "hr/b"), noon, _ => none)
   spotter.forget_old(noon + 2m)
   expect spotter.departures.is_empty() and spotter.arrivals.is_empty()
+  expect spotter.writes == Writes.new()
 }
 
 test "a copy whose original is then removed is a move, however long it takes" {
@@ -59,6 +60,33 @@ test "a slow copy isn't taken to have kept a date just because it began long ago
   writes = List.filled(10, event(:written, "tax/a"))
   events = [event(:created, "tax/a")] + writes + [event(:removed, "hr/a")]
   expect moves_in(events, date: noon, gap: 50s).is_empty()
+}
+
+test "a file that's written over is a copy for a minute, and of one original" {
+  over: List<unix.Change> = [event(:written, "tax/a"), event(:closed_after_write, "tax/a")]
+  gone = [event(:removed, "hr/a"), event(:removed, "law/a")]
+  expect moves_in(over + gone) == [Move { from: "hr/a", to: "tax/a", kind: :copied }]
+  expect moves_in(over + gone, gap: 60s).size == 1
+  expect moves_in(over + gone, gap: 61s).is_empty()
+
+  // Opening it again doesn't start another minute.
+  expect moves_in(over + [event(:closed_after_write, "tax/a")] + gone, gap: 40s).is_empty()
+}
+
+test "a date has to be older than the overwriting, and not than an earlier save" {
+  (write, close) = (event(:written, "tax/a"), event(:closed_after_write, "tax/a"))
+  expect moves_in([write, close, write, close, event(:removed, "hr/a")], noon, 10s).size == 1
+  expect moves_in([write, write, write, close, event(:removed, "hr/a")], noon, 10s).is_empty()
+}
+
+test "a copy that's written over an old temporary file is followed through its rename" {
+  events = [
+    event(:written, "tax/.partial"),
+    event(:moved_away, "tax/.partial", 1),
+    event(:moved_here, "tax/a", 1),
+    event(:removed, "hr/a"),
+  ]
+  expect moves_in(events) == [Move { from: "hr/a", to: "tax/a", kind: :copied }]
 }
 
 test "half a rename is a move to a file of its name, if that was listed a moment before" {

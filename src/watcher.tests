@@ -744,19 +744,17 @@ fn copy_with_date(from: Path, to: Path) {
   file_details.set_times(to, original.modified, original.modified)
 }
 
-// Writes in place, and makes the file if it's missing.
-fn write_over(path: Path) {
+// Writes in place, and makes the file if it's missing. The fake disk's own dates are all long ago.
+fn write_over(path: Path, age: Duration = 0s) {
   var file = io.open_to_write(path)
   file.resize(0)
   file.add("new")
-}
-
-// As `cp -p` does, with an original that's this old.
-fn copy_over(path: Path, age: Duration = 24h) {
-  write_over(path)
   date = system.FileTime.of(Clock.now() - age)
   file_details.set_times(path, date, date)
 }
+
+// As `cp -p` does.
+fn copy_over(path: Path) { write_over(path, 24h) }
 
 test "a copy that overwrites the last one is a move" {
   watch_either_way(() => {
