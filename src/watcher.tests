@@ -831,6 +831,55 @@ test "a file in a renamed folder isn't a copy of one that another team removes" 
   expect moves_seen().is_empty()
 }
 
+const four_teams: List<Text> = ["finance", "hr", "law", "maps"]
+
+test "replacing a file in every team's folder isn't trade" {
+  Fs.files["new/phones.ods"] = [2]
+  for team in four_teams { Fs.files["share/{team}/phones.ods"] = [1] }
+  is_binned = each(false, true)
+  watch_either_way(
+    () => for team in four_teams {
+      phones = in_share("share", "{team}/phones.ods")
+      if is_binned { io.rename(phones, "bin") } else { io.remove(phones) }
+      copy_with_date("new/phones.ods", phones)
+    }
+  )
+
+  expect moves_seen().is_empty()
+}
+
+test "nor is replacing a folder, though a folder that's handed over may leave an empty one" {
+  for path in ["share/finance/forms/a", "share/hr/forms/a", "new/forms/a"] { Fs.files[path] = [1] }
+  is_refilled = each(true, false)
+  watch_either_way(() => {
+    io.rename("share/finance/forms", "bin")
+    copy_with_date("new/forms", "share/finance/forms")
+    io.rename("share/hr/forms", "other bin")
+    if is_refilled {
+      copy_with_date("new/forms", "share/hr/forms")
+    } else {
+      io.make_folders("share/hr/forms")
+    }
+  })
+
+  expect trade_seen() == if is_refilled { [] } else { ["hr to finance"] }
+}
+
+test "a removed file has left its team unless it's back in ten seconds, even as a minute ends" {
+  Fs.files["share/hr/form"] = [1]
+  away = each(9s, 11s)
+  watch_while(() => {
+    pause(each(0s, 55s))
+    copy_with_date("share/hr/form", "share/finance/form")
+    io.remove("share/hr/form")
+    pause(away)
+    save("hr/form", 3)
+    pause(each(0s, 2m))
+  })
+
+  expect trade_seen() == if away < 10s { [] } else { ["hr to finance"] }
+}
+
 fn trade_seen() -> List<Text> {
   moves_seen().map(move => "{teams.of(move.from)} to {teams.of(move.to)}")
 }

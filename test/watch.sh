@@ -157,6 +157,18 @@ expect_in out '{"from":"hr/weekly","to":"tax/weekly","kind":"copied"}'
 expect_in out '{"path":"tax/case/notes","size":6}'
 if grep -F '"from":"hr/own"' out; then exit 1; fi
 
+# Three ways to update a file in every team's folder, none of which is trade.
+touch -d yesterday phones.ods
+tar cf x.tar phones.ods
+for team in share/*; do cp -p phones.ods "$team"; done
+start updates
+for team in share/*; do tar xf x.tar -C "$team"; done
+for team in share/*; do install -p phones.ods "$team"; done
+for team in share/*; do rm "$team/phones.ods" && cp -p phones.ods "$team"; done
+stop
+is_logged updates tax/phones.ods
+if is_logged updates '"kind"'; then echo 'an update was taken for a move'; exit 1; fi
+
 # A recycle bin isn't a team, though a team may have a folder of that name.
 mkdir share/.recycle share/hr/.recycle
 start bin --exclude .recycle
