@@ -990,6 +990,14 @@ fn copies_at(removal: Int, done: [Done]) -> List<Int> {
   })
 }
 
+// Whether a file was taken away, and wasn't back within ten seconds.
+fn has_left(at: Int, done: [Done]) -> Bool {
+  done[at].removes()
+    and not done[at..].any(
+      it => it.team == done[at].team and it.writes() and it.second - done[at].second < 10
+    )
+}
+
 test "whatever teams do to files of one name, the moves are the handovers" (
   has_one: [Bool; 3],
   turns: Turns,
@@ -1004,11 +1012,12 @@ test "whatever teams do to files of one name, the moves are the handovers" (
   // A copy that an earlier removal may have been matched with is neither here nor there.
   var possible = List<Text>(), certain = List<Team>()
   for at, removal in done {
-    if not removal.removes() { continue }
+    if not has_left(at, done) { continue }
     copies = copies_at(at, done)
     possible.append(copies.map(made => "{removal.team} to {done[made].team}"))
     is_certain = copies.any(made => {
-      removal.second - done[made].second < 60 and not done[made..at].any(it => it.removes())
+      is_taken = List.filled_by(at - made, since => has_left(made + since, done[..at])).has(true)
+      removal.second - done[made].second < 60 and not is_taken
     })
 
     if is_certain { certain.push(removal.team) }
