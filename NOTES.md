@@ -72,10 +72,14 @@
 - A window that has already begun is skipped, with a warning. Windows that overlap are refused.
 - A move is a rename between teams. It's also a new file that keeps an older date, if within a minute
   one of its name is removed from another team, or goes to an excluded folder or out of the share.
-  A file that's written over, and left with an older date, counts as a new one does. One that's only
-  opened, or given a new mode or date, doesn't.
   The new file may have had a temporary name at first. A renamed folder is one move. A move into a
   folder that was made a moment before is only spotted if it keeps its name.
+- A file that's written over, and left with an older date, counts as a new one does. One that's only
+  opened, or given a new mode or date, doesn't.
+- A removed file hasn't left its team if a file is back at that path within ten seconds, and nor has
+  a folder that's back with a file in it. So a `copied` move is logged ten seconds late, which may be
+  in the next hour or day, or else when the watcher is stopped. A rename is a move, whatever takes
+  its place.
 - Trade is in either direction, and links groups: if A trades with B and B with C, all move together,
   unless B has moved.
 - The teams in a window are copied one after another, and each is given its own worst week.

@@ -3,8 +3,8 @@
 // The kernel pairs the halves of a rename. But a move between two disks, or two of a desktop's
 // network drives, is a copy and then a removal. That's recognized by the file's name, and by the
 // copy's keeping the original's date, which a lock file or a fresh export of that name wouldn't.
-// The copy may be a new file, or be written over an old one.
-// An original that goes to a recycle bin leaves half of a rename, which does for the removal.
+// The copy may be a new file, or be written over an old one. An original that goes to a recycle bin
+// leaves half of a rename, which does for the removal.
 import system
 import unix
 import ./teams
@@ -20,6 +20,9 @@ const patience = 1m
 // Some disks keep dates to two seconds, and events are read a little late.
 const slack = 10s
 
+// A removed file hasn't left its team if one is back at that path this soon, as after an update.
+const grace = 10s
+
 // A file or a folder that's new to the share, as far as the events tell. One that `was_listed` was
 // already in a new folder when that came to be watched.
 data Arrival { path: Text, first: Moment, last: Moment, was_listed: Bool }
@@ -27,10 +30,18 @@ data Arrival { path: Text, first: Moment, last: Moment, was_listed: Bool }
 // The first half of a rename, and the move that it stands for if the second half never comes.
 data Departure { path: Text, at: Moment, if_unpaired: Move? }
 
+// An original that has gone. It stands for a move to its copy, unless it's soon back.
+data Removal { path: Text, is_folder: Bool, at: Moment, made: Write }
+
+fn Removal.move(self) -> Move { Move { from: @path, to: @made.path, kind: :copied } }
+
+fn Removal.is_final(self, now: Moment) -> Bool { (now - @at).abs() > grace }
+
 pub type Spotter {
   departures: Map<Int, Departure> = Map(),       // by the number that the kernel gives each rename
   arrivals: Map<(Text, Bool), Arrival> = Map(),  // by `key`
   writes: Writes = Writes.new(),
+  removals: Map<Text, Removal> = Map(),  // by path
   listing: (Text, Text)? = none,  // the old and new paths of an old folder that was just renamed
   old_folders: Map<Text, Moment> = Map(),  // those that were listed, and then found to be renamed
   swept: Moment = Moment.epoch(),
@@ -50,7 +61,7 @@ fn renamed(from: Str, to: Str, is_folder: Bool) -> Move? {
   between_teams(from, to, if is_folder { :folder } else { :file })
 }
 
-// Returns the move that this change completes, if any. `modified` looks up a file's date.
+// Returns the move that this change makes certain, if any. `modified` looks up a file's date.
 pub fn Spotter.note(
   edit self,
   change: unix.Change,
@@ -61,8 +72,10 @@ pub fn Spotter.note(
   is_folder = change.is_folder
   if not change.was_listed { @listing = none }
   if not is_folder and not change.was_listed { @writes.note(path, change.kind, now) }
+  if not is_folder and change.kind is :created | :moved_here { @note_return(path, now) }
   match change.kind {
     :moved_here if @departures.swap_remove(change.move_id) is some(departure) => {
+      _ = @removals.swap_remove(departure.path)  // It was only renamed.
       is_new = @follow(departure.path, path, is_folder, now)
       if is_folder and not is_new { @listing = (departure.path, path) }
       return renamed(departure.path, path, is_folder)
@@ -77,20 +90,17 @@ pub fn Spotter.note(
       @arrivals[key(path, is_folder)] = arrival
     }
     :moved_away => {
-      if_unpaired = if @take_listed(path, is_folder, now) is some(to) {
-        renamed(path, to, is_folder)
-      } else {
-        @copy_of(path, is_folder, now, modified)
-          .map(made => Move { from: path, to: made.path, kind: :copied })
-      }
-
+      listed = @take_listed(path, is_folder, now)
+      if_unpaired = if listed is some(to) { renamed(path, to, is_folder) } else { none }
       @departures[change.move_id] = Departure { path, at: now, if_unpaired }
+      made = if listed is none { @copy_of(path, is_folder, now, modified) } else { none }
+      return @note_removal(path, is_folder, now, made)
     }
 
     // A folder's files are removed one by one, and each of those is a move.
     :removed => if not is_folder and @copy_of(path, false, now, modified) is some(made) {
       @use_up(made.path)
-      return Move { from: path, to: made.path, kind: :copied }
+      return @note_removal(path, false, now, made)
     }
 
     // A large file may take many minutes to copy.
@@ -151,7 +161,7 @@ fn Spotter.copy_of(
     if is_copy(made, original, now, modified) { return made }
   }
 
-  if is_folder { return none }
+  if is_folder or not teams.is_inside(original) { return none }
   @writes.find_copy(original, made => is_copy(made, original, now, modified))
 }
 
@@ -161,10 +171,40 @@ fn Spotter.use_up(edit self, path: Str) {
   _ = @writes.remove(path)
 }
 
-// Returns the moves that renames with no second half stand for, each once. The halves come
-// together, so call this when the events so far have been noted.
-pub fn Spotter.take_unpaired(edit self) -> List<Move> {
-  var found = List<Move>()
+// Returns the move that an earlier removal from that path stands for, since it wasn't back in time.
+fn Spotter.note_removal(
+  edit self,
+  path: Str,
+  is_folder: Bool,
+  now: Moment,
+  take made: Write?,
+) -> Move? {
+  earlier = @removals.swap_remove(path)
+  if take made is some(found) {
+    @removals[path] = Removal { path, is_folder, at: now, made: found }
+  }
+
+  earlier?.move()
+}
+
+// A file has come to `path`. A folder is only back once it has a file in it, since one that's
+// handed over may leave an empty one in its place.
+fn Spotter.note_return(edit self, path: Str, now: Moment, is_folder: Bool = false) {
+  if @removals.get(path) is some(gone) and gone.is_folder == is_folder and not gone.is_final(now) {
+    if not is_folder { @writes.put_back(gone.made) }
+    _ = @removals.swap_remove(path)
+  }
+
+  if path.cut_last('/') is (above, some(_)) { @note_return(above, now, is_folder: true) }
+}
+
+// Returns the moves that removals, and renames with no second half, stand for, each once. The
+// halves come together, so call this when the events so far have been noted. A removal waits until
+// it's too late to come back, unless the watch `is_ending`.
+pub fn Spotter.take_settled(edit self, now: Moment, is_ending: Bool) -> List<Move> {
+  settled = @removals.values().filter(gone => is_ending or gone.is_final(now))
+  for gone in settled { _ = @removals.swap_remove(gone.path) }
+  var found = settled.sorted_by(gone => gone.at).map(gone => gone.move())
   for _, edit departure in @departures {
     if departure.if_unpaired.take() is some(move) { found.push(move) }
   }

@@ -15,7 +15,7 @@ fn moves_in(events: [unix.Change], date: Moment = noon - 24h, gap: Duration = 1s
     spotter.forget_old(now)
   }
 
-  found + spotter.take_unpaired()
+  found + spotter.take_settled(noon + gap * events.size, is_ending: true)
 }
 
 test "the halves of a rename are paired by their number" {
@@ -73,6 +73,12 @@ test "a file that's written over is a copy for a minute, and of one original" {
   expect moves_in(over + [event(:closed_after_write, "tax/a")] + gone, gap: 40s).is_empty()
 }
 
+test "a file at the top of the share, or in a team of a like name, doesn't hide a copy" {
+  other = each(event(:removed, "a"), event(:written, "a"), event(:written, "taxi/a"))
+  events = [event(:written, "tax/a"), other, event(:removed, "taxi/a")]
+  expect moves_in(events) == [Move { from: "taxi/a", to: "tax/a", kind: :copied }]
+}
+
 test "a date has to be older than the overwriting, and not than an earlier save" {
   (write, close) = (event(:written, "tax/a"), event(:closed_after_write, "tax/a"))
   expect moves_in([write, close, write, close, event(:removed, "hr/a")], noon, 10s).size == 1
@@ -87,6 +93,30 @@ test "a copy that's written over an old temporary file is followed through its r
     event(:removed, "hr/a"),
   ]
   expect moves_in(events) == [Move { from: "hr/a", to: "tax/a", kind: :copied }]
+}
+
+test "a file is back if it's made or renamed there in ten seconds, and a folder won't do" {
+  handover: List<unix.Change> = [event(:created, "tax/a"), event(:removed, "hr/a")]
+  back = each(event(:created, "hr/a"), listed("hr/a"), event(:moved_here, "hr/a", 1))
+  expect moves_in(handover + [back], gap: 10s).is_empty()
+  expect moves_in(handover + [back], gap: 10s + 1ms).size == 1
+  expect moves_in(handover + [unix.Change { ..back, is_folder: true }, listed("hr/a/b")]).size == 1
+}
+
+test "a file that comes back too late, and then goes again, has still moved" {
+  events = [
+    event(:created, "tax/a"),
+    event(:removed, "hr/a"),
+    event(:created, "hr/a"),
+    event(:moved_away, "hr/a", 1),
+    event(:moved_here, "hr/b", 1),
+  ]
+  expect moves_in(events, gap: 11s) == [Move { from: "hr/a", to: "tax/a", kind: :copied }]
+}
+
+test "a rename between teams is a move, though a file takes its place" {
+  events = [event(:moved_away, "hr/a", 1), event(:moved_here, "tax/a", 1), event(:created, "hr/a")]
+  expect moves_in(events) == [Move { from: "hr/a", to: "tax/a", kind: :file }]
 }
 
 test "half a rename is a move to a file of its name, if that was listed a moment before" {

@@ -72,7 +72,7 @@ fn Watcher.record(edit self) {
     // The last batch vouches for the time up to now, so it needs the events that are still queued.
     stop = Clock.monotonic() + 200ms
     while Clock.monotonic() < stop { _ = @read_events(stop - Clock.monotonic()) }
-    @end_batch()
+    @end_batch(is_last: true)
   })
 }
 
@@ -243,7 +243,7 @@ fn Watcher.log_loss(self, began: Moment, cause: Cause) {
   })
 }
 
-fn Watcher.end_batch(edit self) {
+fn Watcher.end_batch(edit self, is_last: Bool = false) {
   @check_ground()
   now = Clock.now()
   if now >= recorder.due(@from) { @catch_up() }
@@ -253,7 +253,7 @@ fn Watcher.end_batch(edit self) {
   hour = hours.containing(@from)
   listing = (hour, @list_teams())
   unseen = @unreadable.keys() + @ground.mounts.remote_folders()
-  moved = @pending.moves + @spotter.take_unpaired()
+  moved = @pending.moves + @spotter.take_settled(now, is_last)
   var batch = Batch { from: @from, to: cut.to, moves: moved, unseen }
   @measure(edit batch)
   batch.unseen = teams.one_each(batch.unseen)

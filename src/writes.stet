@@ -8,21 +8,31 @@ import ./teams
 // When the writing of a file began, and when it was last seen to go on.
 pub data Write { path: Text, first: Moment, last: Moment, is_open: Bool = false }
 
+fn Write.is_in(self, team: Str) -> Bool { @path.get(team.size) == '/' and @path.starts_with(team) }
+
 pub type Writes { by_name: Map<Text, List<Write>> = Map() }  // oldest first
 
 pub fn Writes.new() -> Writes { Writes {} }
 
 fn name_of(path: Str) -> Str { path.cut_last('/').1 else path }
 
-pub fn Writes.add(edit self, take write: Write) {
+fn Writes.add(edit self, take write: Write) {
+  if not teams.is_inside(write.path) { return }
   edit namesakes = @by_name.get_or_insert(name_of(write.path), [])
-  namesakes.retain(other => teams.of(other.path) != teams.of(write.path))
+  team = teams.of(write.path)
+  namesakes.retain(other => not other.is_in(team))
   namesakes.push(write)
 }
 
 pub fn Writes.remove(edit self, path: Str) -> Write? {
   edit namesakes = try @by_name.get(name_of(path))
   namesakes.remove(try namesakes.find_last_where(write => write.path == path))
+}
+
+// Undoes a `remove`, unless the team has written a file of that name since.
+pub fn Writes.put_back(edit self, take write: Write) {
+  edit namesakes = @by_name.get_or_insert(name_of(write.path), [])
+  if not namesakes.any(other => other.is_in(teams.of(write.path))) { namesakes.push(write) }
 }
 
 // A file that's only opened is closed with no write before it, so it's never added.
@@ -50,7 +60,7 @@ pub fn Writes.rename(edit self, from: Str, to: Str, now: Moment) {
 pub fn Writes.find_copy(edit self, original: Str, is_copy: fn(Write) -> Bool) -> Write? {
   edit namesakes = try @by_name.get(name_of(original))
   for at in reverse 0..namesakes.size {
-    if teams.of(namesakes[at].path) == teams.of(original) { continue }
+    if namesakes[at].is_in(teams.of(original)) { continue }
     if is_copy(namesakes[at]) { return namesakes[at] }
     _ = namesakes.remove(at)
   }
