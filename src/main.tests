@@ -798,3 +798,85 @@ test "where the clocks don't change, no hour is added to the lead or the window"
 
     """
 }
+
+// Window n opens at n o'clock on the nth Saturday from 7 February 2037.
+fn opening(n: Int) -> Text {
+  copy "{samples.at("2037-01-31 00:00") + 169h * n}".first_bytes(16).replace("T", " ")
+}
+
+fn numbered(team: Int) -> Text { "t{team.zero_pad(2)}" }
+
+// Plans more teams than the search can finish with. In window n, each needs the seconds that
+// `needs` gives for the hour before. The first few windows last a minute, and the rest an hour.
+fn plan_crowd(
+  needs: [(Text, List<Int>)],
+  short_windows: Int,
+  lines: Str,
+  partners: [(Text, Text)] = [],
+) -> CommandResult {
+  count = needs[0].1.size
+  names = needs.map(((team, _)) => team).sorted()
+  var log = samples.idle(names, "2026-12-12 00:00", "2026-12-12 {count + 1}:00")
+  for (team, seconds) in needs {
+    for hour in 0..=count {
+      size = seconds[min(hour, count - 1)] * 1_000_000
+      log.change("2026-12-12 {hour.zero_pad(2)}:00", "{team}/f", size)
+    }
+  }
+
+  for (from, to) in partners { log.move("2026-12-12 00:00", "{from}/x", "{to}/x") }
+  outages = List.filled_by(
+    count,
+    at => "{opening(at + 1)} {if at < short_windows { "1m" } else { "1h" }}\n",
+  )
+  plan_around(lines, log, outages.join(""), "--keep-lines")
+}
+
+fn keeps(window: Int, teams: [Text]) -> Text {
+  teams.map(team => "keep {opening(window)} {team}\n").join("")
+}
+
+const cut_short = "moving-hour: the search was cut short, so there may be a better schedule\n"
+
+test "a group gives up its seats to a team with no other window, if the lines let it"
+    with scenarios {
+  set_time_limit(120s)
+  var needs =
+    List.filled_by(16, i => (numbered(i + 1), List.filled_by(10, n => 100 + (i + 1) * (n + 1))))
+  for team in ["hr", "payroll"] { needs.push((team, List.filled_by(10, n => n + 1))) }
+  needs.push(("tax", List.filled(10, 10)))
+
+  more = each("", "keep 2037-02-07 01:00 payroll\n", "avoid 2037-02-14 2037-02-14 payroll\n")
+  lines = "limit 2\navoid 2037-02-08 2037-12-31 tax\navoid 2037-02-15 2037-12-31 hr\n{more}"
+  var held = if more == "" {
+    keeps(1, ["tax"]) + keeps(2, ["hr", "payroll"])
+  } else {
+    keeps(1, ["hr", "payroll"])
+  }
+
+  for n in 3..=10 {
+    held.add(keeps(n, [numbered(21 - 2 * n), numbered(22 - 2 * n)]))
+  }
+
+  expect plan_crowd(needs, 2, lines, [("hr", "payroll")])
+    == CommandResult { exit_code: if more == "" { 0 } else { 3 }, stdout: held, stderr: cut_short }
+}
+
+test "a group gives up its time to a team with no other window, if it fits elsewhere"
+    with scenarios {
+  set_time_limit(120s)
+  hr_in_second = each(36, 61)
+  var needs =
+    List.filled_by(13, i => (numbered(i + 1), List.filled_by(17, n => 1900 + (i + 1) * (n + 1))))
+  for team in ["law", "maps"] { needs.push((team, List.filled(17, 50))) }
+  needs.push(("hr", List.filled_by(17, n => if n == 1 { hr_in_second } else { 35 + n })))
+  needs.push(("tax", List.filled_by(17, n => if n == 1 { 101 } else { 40 + n })))
+
+  kept = keeps(3, ["law"]) + keeps(4, ["maps"])
+  lines = "{kept}avoid 2037-02-15 2037-12-31 hr\navoid 2037-03-01 2037-12-31 tax\n"
+  fits = hr_in_second <= 60
+  var held = (if fits { keeps(1, ["tax"]) + keeps(2, ["hr"]) } else { keeps(1, ["hr"]) }) + kept
+  for n in 5..=17 { held.add(keeps(n, [numbered(18 - n)])) }
+  expect plan_crowd(needs, 4, lines)
+    == CommandResult { exit_code: if fits { 0 } else { 3 }, stdout: held, stderr: cut_short }
+}
