@@ -181,6 +181,39 @@ pub fn make(seen: History, allowed: [Window], terms: Terms, local: Zone) -> Plan
     }
   }
 
+  // Nor is one left out if it could have the place of a group with no keep, and that could use
+  // another window. One or the other would be crowded out.
+  claim every job, group in result.groups {
+    every rival in result.schedule.bookings {
+      every window, outlook in result.outlooks {
+        if not result.schedule.is_booked(job)
+            and result.outlooks[rival.window].is_known_for(group)
+            and terms.agreed.allows(group, allowed[rival.window], local)
+            and not rival.is_kept
+            and window != rival.window
+            and outlook.is_known_for(result.groups[rival.job])
+            and terms.agreed.allows(result.groups[rival.job], allowed[window], local) {
+          schedule.crowd_out(
+            result.schedule.bookings,
+            rival.window,
+            allowed[rival.window].length.micros(),
+            terms.agreed.limit,
+            result.outlooks[rival.window].time_for(group) - rival.time,
+            group.size - rival.team_count,
+          )
+            or schedule.crowd_out(
+              result.schedule.bookings,
+              window,
+              allowed[window].length.micros(),
+              terms.agreed.limit,
+              outlook.time_for(result.groups[rival.job]),
+              rival.team_count,
+            )
+        }
+      }
+    }
+  }
+
   // If a kept group is left out, it wouldn't fit even if every group with no keep were too.
   claim every job, group in result.groups {
     every window, outlook in result.outlooks {

@@ -156,6 +156,30 @@ fn Schedule.fill(edit self, jobs: [Job], proposal: [Slot], only_kept: Bool) {
   }
 }
 
+// Whether a job would have room in a booking's window, if that booking went elsewhere.
+fn Schedule.has_room_without(self, job: Job, booking: Booking) -> Bool {
+  job.cost_in(booking.window) is some(cost)
+    and @room.get(booking.window) is some(left)
+    and cost.time - booking.time <= left
+    and (if @limit is some(most) {
+      @team_counts[booking.window] - booking.team_count + job.team_count <= most
+    } else {
+      true
+    })
+}
+
+// Whether moving no one booking to another window would let a job in. A kept one has no other.
+spec fn Schedule.is_shut_to(self, job: Job, jobs: [Job]) -> Bool {
+  every booking in @bookings {
+    every window in 0..@capacities.size {
+      booking.is_kept
+        or window == booking.window
+        or not @has_room_without(job, booking)
+        or not (jobs.get(booking.job) is some(other) and @has_room(other, window))
+    }
+  }
+}
+
 pub fn book(jobs: [Job], capacities: [Micros], proposal: [Slot], limit: Limit? = none) -> Schedule {
   claim result.capacities == capacities and result.limit == limit
   claim every booking in result.bookings { is_honest(booking, jobs, capacities.size) }
@@ -166,6 +190,9 @@ pub fn book(jobs: [Job], capacities: [Micros], proposal: [Slot], limit: Limit? =
       result.is_booked(job) or not result.has_room(jobs[job], window)
     }
   }
+
+  // Nor is it if moving one other job would make room.
+  claim every job in 0..jobs.size { result.is_booked(job) or result.is_shut_to(jobs[job], jobs) }
 
   // A kept job only loses its place to other kept jobs.
   claim every job in 0..jobs.size {
