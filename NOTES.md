@@ -16,7 +16,8 @@
 4. Teams that regularly trade files move in the same window, or not at all, while both are yet to
    move.
 5. No team that's yet to move is left out of the schedule while a known window that the agreed lines
-   allow has room for its group.
+   allow has room for its group, or would have if one other group moved to another window within all
+   the rules. That holds even if the search is cut short.
 6. The watcher never changes anything in the teams' folders.
 7. No team is ever booked against an agreed line.
 8. A kept team never loses its place to a group with no keep, even if the search is cut short.

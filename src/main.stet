@@ -215,6 +215,9 @@ fn print_plan(options: Plan) -> u8 {
   made = plan.make(seen, allowed, terms, local)
   if options.keep_lines {
     print(evidence.keep_lines(made, seen, local))
+    if not made.is_best {
+      io.print_error("moving-hour: the search was cut short, so there may be a better schedule")
+    }
   } else {
     print(evidence.of(made, seen, terms, local))
   }

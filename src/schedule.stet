@@ -168,15 +168,139 @@ fn Schedule.has_room_without(self, job: Job, booking: Booking) -> Bool {
     })
 }
 
-// Whether moving no one booking to another window would let a job in. A kept one has no other.
+// Whether a booking could go to that window, and so let a job in. A kept one has no other window.
+spec fn Schedule.lets_in(self, job: Job, booking: Booking, window: Int, jobs: [Job]) -> Bool {
+  not booking.is_kept
+    and window != booking.window
+    and @has_room_without(job, booking)
+    and jobs.get(booking.job) is some(other)
+    and @has_room(other, window)
+}
+
 spec fn Schedule.is_shut_to(self, job: Job, jobs: [Job]) -> Bool {
   every booking in @bookings {
-    every window in 0..@capacities.size {
-      booking.is_kept
-        or window == booking.window
-        or not @has_room_without(job, booking)
-        or not (jobs.get(booking.job) is some(other) and @has_room(other, window))
+    every window in 0..@capacities.size { not @lets_in(job, booking, window, jobs) }
+  }
+}
+
+// A booking, by its position, and another window for it.
+data Shift { booking: Size, window: Size }
+
+// The files and the time that it adds to move a booking's job, and put a newcomer in its place.
+fn added_cost(newcomer: Job, moved: Job, from: Int, to: Int) -> (Int, i128) {
+  (some(entering), some(before), some(after)) = (
+    newcomer.cost_in(from),
+    moved.cost_in(from),
+    moved.cost_in(to),
+  ) else {
+    panic("they may use those windows")
+  }
+
+  (
+    entering.interrupted + after.interrupted - before.interrupted,
+    entering.time + after.time - before.time,
+  )
+}
+
+// The way to let a job in that interrupts the least work, and then copies the least.
+fn Schedule.best_shift(self, job: Job, jobs: [Job]) -> Shift? {
+  claim (result is none) == @is_shut_to(job, jobs)
+  claim if result is some(shift) {
+    @bookings.get(shift.booking) is some(booking) and @lets_in(job, booking, shift.window, jobs)
+  }
+
+  var best: (Shift, (Int, i128))? = none
+  for at, booking in @bookings {
+    if booking.is_kept or not @has_room_without(job, booking) { continue }
+    for window in 0..@capacities.size {
+      if window == booking.window or not @has_room(jobs[booking.job], window) { continue }
+      cost = added_cost(job, jobs[booking.job], booking.window, window)
+      if best is none or (best is some((_, least)) and cost < least) {
+        best = (Shift { booking: at, window }, cost)
+      }
     }
+  }
+
+  best?.0
+}
+
+spec fn Schedule.is_honest(self, jobs: [Job]) -> Bool {
+  every booking in @bookings { is_honest(booking, jobs, @capacities.size) }
+}
+
+// Whether no job has lost its booking since then, and the kept ones have given up no room.
+spec fn Schedule.builds_on(self, earlier: Schedule, jobs: [Job]) -> Bool {
+  @capacities == earlier.capacities
+    and @limit == earlier.limit
+    and (every job in 0..jobs.size { @is_booked(job) or not earlier.is_booked(job) })
+    and every window in 0..@capacities.size {
+      load(kept_of(@bookings), window) >= load(kept_of(earlier.bookings), window)
+        and teams_in(kept_of(@bookings), window) >= teams_in(kept_of(earlier.bookings), window)
+    }
+}
+
+// Whether a job has no room as things are, and would have none after any one move.
+spec fn Schedule.turns_away(self, job: Job, jobs: [Job]) -> Bool {
+  @is_shut_to(job, jobs) and every window in 0..@capacities.size { not @has_room(job, window) }
+}
+
+fn Schedule.unbook(edit self, at: Size) -> Booking {
+  require at < @bookings.size, @bookings[at].window < @room.size
+  claim if not result.is_kept { kept_of(@bookings) == kept_of(old @bookings) }
+
+  prove @bookings == @bookings[..at] + [@bookings[at]] + @bookings[at + 1..]
+  booking = @bookings.remove(at)
+  @room[booking.window] += booking.time
+  @team_counts[booking.window] -= booking.team_count
+  booking
+}
+
+// Books a job that's left out, by moving another if need be. Returns false if there's no way.
+fn Schedule.let_in(edit self, jobs: [Job], job: Size) -> Bool {
+  proved require job < jobs.size and not @is_booked(job) and @is_honest(jobs)
+  claim @is_honest(jobs) and @builds_on(old self, jobs)
+  claim if result {
+    @is_booked(job)
+  } else {
+    identical(self, old self) and @turns_away(jobs[job], jobs)
+  }
+
+  for window in 0..@capacities.size {
+    if not @has_room(jobs[job], window) { continue }
+    @try_to_book(jobs, Slot { job, window }, only_kept: false)
+    return true
+  }
+
+  shift = @best_shift(jobs[job], jobs) else return false
+  moved = @unbook(shift.booking)
+  @try_to_book(jobs, Slot { job: moved.job, window: shift.window }, only_kept: false)
+  prove kept_of(@bookings) == kept_of(old @bookings)
+  @try_to_book(jobs, Slot { job, window: moved.window }, only_kept: false)
+  true
+}
+
+// A move can leave room for a job that was turned away earlier, so this goes round until nobody
+// gets in. The largest jobs ask first, to move the most teams.
+fn Schedule.make_room(edit self, jobs: [Job]) {
+  proved require @is_honest(jobs)
+  claim @is_honest(jobs) and @builds_on(old self, jobs)
+  claim every job in 0..jobs.size { @is_booked(job) or @turns_away(jobs[job], jobs) }
+
+  largest_first = List.filled_by(jobs.size, job => job).sorted_by(job => -jobs[job].team_count)
+  loop {
+    invariant @is_honest(jobs) and @builds_on(old self, jobs)
+
+    var has_changed = false
+    for done, job in largest_first {
+      invariant @is_honest(jobs) and @builds_on(old self, jobs)
+      invariant has_changed or every asked in largest_first[..done] {
+        @is_booked(asked) or @turns_away(jobs[asked], jobs)
+      }
+
+      if not @is_booked(job) and @let_in(jobs, job) { has_changed = true }
+    }
+
+    if not has_changed { return }
   }
 }
 
@@ -221,5 +345,6 @@ pub fn book(jobs: [Job], capacities: [Micros], proposal: [Slot], limit: Limit? =
 
   schedule.fill(jobs, proposal, only_kept: true)
   schedule.fill(jobs, proposal, only_kept: false)
+  schedule.make_room(jobs)
   schedule
 }

@@ -34,3 +34,28 @@ test "a proposal can't give a kept job's time or seat to another" {
   expect slots(book(jobs, [10], proposal)) == [(1, 0)]
   expect slots(book(jobs, [99], proposal, limit: 1)) == [(1, 0)]
 }
+
+test "of the moves that would let a job in, it makes the quietest, and then the quickest" {
+  noisy = Cost { time: 1, interrupted: 1 }
+  jobs = [
+    Job { team_count: 1, costs: [Cost { time: 5 }, noisy, Cost { time: 9 }, Cost { time: 8 }] },
+    job_taking([5, 9]),
+    job_taking([5]),
+  ]
+  expect slots(book(jobs, [10, 10, 10, 10], [])).sorted() == [(0, 3), (1, 0), (2, 0)]
+}
+
+test "the room that a move leaves goes to the largest job, and then to any that fits" {
+  jobs = [
+    job_taking([9, 9]),
+    job_taking([6]),
+    job_taking([3]),
+    Job { ..job_taking([6]), team_count: 2 },
+  ]
+  expect slots(book(jobs, [10, 10], [])).sorted() == [(0, 1), (2, 0), (3, 0)]
+}
+
+test "a job that was turned away gets in once a later move has made a way" {
+  jobs = [job_taking([10, 5]), job_taking([none, 10, 10]), job_taking([10]), job_taking([none, 5])]
+  expect slots(book(jobs, [10, 10, 10], [])).sorted() == [(0, 1), (1, 2), (2, 0), (3, 1)]
+}
