@@ -1,12 +1,7 @@
 # Notes
 
 ## Open questions
-- **Should `week --quiet` list an hour that's unknown, if no change was seen in it?** The ticket's
-  words would, but the spec and rule 2 forbid it. So an hour that the picture draws as `?` ends a
-  stretch, and a log of less than a week never gives `all week`.
-- **Where the clock is half an hour off UTC, should a stretch still be whole hours of that clock?** We
-  take it that it should. Each hour of the log then lies across two of them, and a change or a loss
-  rules out both, so a stretch can be an hour shorter at its start than the picture suggests.
+None.
 
 ## Rules that must always hold
 1. A file that's saved fifty times between copies counts once, at the size it was last seen with.
@@ -100,5 +95,9 @@
 - An hour of the week is quiet for a team if some week saw all of it, and no week had a change or lost
   events in it. A change counts even in an hour with a gap. One watched week is enough, though a plan
   asks for two.
+- An hour that the picture draws as `?` ends a stretch, so a log of less than a week never gives
+  `all week`.
+- A stretch is whole hours of the local clock. Where that's half an hour off UTC, each hour of the
+  log lies across two of them, and a change or a loss rules out both.
 - A stretch's length is in hours of the week, whatever the clocks do that night. So `all week` is 168
   hours, and a longer `--quiet` gives `none`.

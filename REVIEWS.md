@@ -1,5 +1,8 @@
 # Reviews
 
+Bugs 1, 2, 8, 9, 11 and 13 have since been fixed, and so has 3, but for a file that's copied to two
+teams. The others still stand.
+
 ## 2027-01-07, of commit 1b07671
 
 ### What was tried
