@@ -92,18 +92,22 @@ done
 rm -r share/tax/000*
 
 # A folder that can't be read takes the place of an empty one. Root has to give up its right to read
-# everything for this.
-mkdir share/hr/scans scans
-chmod 300 scans
+# everything for this, which not every machine allows.
 if [ "$(id -u)" = 0 ]; then launcher='setpriv --bounding-set=-dac_override,-dac_read_search'; fi
-start locked
+if $launcher true; then
+  mkdir share/hr/scans scans
+  chmod 300 scans
+  start locked
+  mv scans share/hr/
+  stop
+  rmdir share/hr/scans
+  expect_in locked.err "can't watch hr/scans"
+  "$PROGRAM" hours --log locked > out
+  expect_in out "hr: unknown, as hr/scans couldn't be watched"
+else
+  echo "not trying an unreadable folder, since root can't give up that right here"
+fi
 launcher=
-mv scans share/hr/
-stop
-rmdir share/hr/scans
-expect_in locked.err "can't watch hr/scans"
-"$PROGRAM" hours --log locked > out
-expect_in out "hr: unknown, as hr/scans couldn't be watched"
 
 # The share's own path counts toward Linux's limit, even if it's reached by a link. However the two
 # add up, a file is logged, or its team is unknown, or the share is refused.
