@@ -37,9 +37,11 @@ test "the share has to exist, and can't hold the log" with scenarios {
 }
 
 test "a log that's in the share by another name is refused, and nothing is made" with scenarios {
-  log = each("share", "share/log", "./share/hr/../tax/log")
+  log = each("share", "share/log", "share/hr/log", "./share/hr/../tax/log")
   with_office(() => {
-    expect run_command("watch share --log {log}").exit_code == 2
+    result = run_command("watch share --log {log}")
+    expect result.exit_code == 2 and result.stdout == ""
+    expect result.stderr.contains("inside the share")
     expect read_file("{log}/lock") is none
   })
 }
@@ -253,6 +255,175 @@ test "a share on another machine is refused, with a code that says so" with scen
       stderr: "moving-hour: the share isn't on a known kind of local disk, so watch it where its disks are\n",
     }
   })
+}
+
+// Runs `scene` on a morning's log, which has a whole hour, and each kind of unknown one.
+fn with_patchy_morning(scene: fn()) {
+  var log = samples.idle(["hr", "tax"], "2026-12-07 08:00", "2026-12-07 10:00")
+  for saves in 0..50 {
+    log.change("2026-12-07 08:00", "hr/rota", 99_000 - 1000 * saves)
+  }
+
+  log.change("2026-12-07 08:00", "hr/drafts/a", 700)
+  log.change("2026-12-07 08:00", "hr/drafts2/b", 1500)
+  log.change("2026-12-07 08:00", "hr/drafts", none)
+  log.change("2026-12-07 09:00", "tax/returns", 300)
+  log.leave_gap("2026-12-07 09:00")
+
+  log.resume("2026-12-07 12:00", "2026-12-07 14:00")
+  for n in 0..10 { log.change("2026-12-07 12:00", "hr/{n}", 10) }
+  for n in 0..10 { log.change("2026-12-07 12:00", "hr/{n}", none) }
+  log.hide("2026-12-07 12:00", "tax/private")
+  with_log(log, () => {
+    last_hour = "log/2026-12-07T13Z.jsonl"
+    write_file(
+      last_hour,
+      ((read_file(last_hour) else panic("it's logged")).bytes) + `{"type": "wat`,
+    )
+    scene()
+  })
+}
+
+test "hours lists the files that stay, and says why an hour is unknown" with scenarios {
+  with_patchy_morning(() => {
+    result = run_command("hours --log log --files")
+    expect result.exit_code == 0
+    expect result.stdout == """
+      Mon 2026-12-07 08:00 UTC  hr: 2 files, 51.5 kB
+           50.0 kB  hr/rota
+            1.5 kB  hr/drafts2/b
+      Mon 2026-12-07 09:00 UTC  hr: unknown, as it wasn't watched all hour (saw 0 files, 0 B)
+      Mon 2026-12-07 09:00 UTC  tax: unknown, as it wasn't watched all hour (saw 1 file, 300 B)
+             300 B  tax/returns
+      Mon 2026-12-07 10:00 UTC  unknown: not watched for 2 hours
+      Mon 2026-12-07 12:00 UTC  tax: unknown, as tax/private couldn't be watched (saw 0 files, 0 B)
+      Mon 2026-12-07 13:00 UTC  hr: unknown, as the log is damaged (saw 0 files, 0 B)
+      Mon 2026-12-07 13:00 UTC  tax: unknown, as the log is damaged (saw 0 files, 0 B)
+
+      """
+  })
+}
+
+test "week draws only the hours that were seen whole" with scenarios {
+  with_patchy_morning(() => {
+    result = run_command("week --log log")
+    expect result.exit_code == 0
+    expect result.stdout == """
+      Distinct files changed in each hour, in its busiest week:
+      · none   ░ 1 to 9   ▒ 10 to 99   ▓ 100 to 999   █ more   ? unknown
+
+      hr
+           0     3     6     9     12    15    18    21
+      Mon  ????????????????░░??????··??????????????????????
+      Tue  ????????????????????????????????????????????????
+      Wed  ????????????????????????????????????????????????
+      Thu  ????????????????????????????????????????????????
+      Fri  ????????????????????????????????????????????????
+      Sat  ????????????????????????????????????????????????
+      Sun  ????????????????????????????????????????????????
+
+      tax
+           0     3     6     9     12    15    18    21
+      Mon  ????????????????··??????????????????????????????
+      Tue  ????????????????????????????????????????????????
+      Wed  ????????????????????????????????????????????????
+      Thu  ????????????????????????????????????????????????
+      Fri  ????????????????????????????????????????????????
+      Sat  ????????????????????????????????????????????????
+      Sun  ????????????????????????????????????????????????
+
+      """
+  })
+}
+
+// Three Saturday evenings, of which the last has a gap. The teams trade on two of them.
+fn three_saturdays() -> Sample {
+  var log = samples.idle(["hr", "tax"], "2026-12-05 20:00", "2026-12-05 22:00")
+  for n in 0..3 { log.change("2026-12-05 20:00", "hr/{n}", 100_000_000) }
+  log.move("2026-12-05 20:00", "hr/x", "tax/x", :copied)
+
+  log.resume("2026-12-12 20:00", "2026-12-12 22:00")
+  log.change("2026-12-12 20:00", "hr/0", 360_000_000)
+  log.change("2026-12-12 20:00", "tax/a", 60_000_000)
+  log.move("2026-12-12 20:00", "tax/d", "hr/d", :folder)
+  log.change("2026-12-12 21:00", "hr/late", 5)
+
+  log.resume("2026-12-19 20:00", "2026-12-19 22:00")
+  for n in 0..8 { log.change("2026-12-19 20:00", "hr/{n}", 10_000_000) }
+  log.leave_gap("2026-12-19 20:00")
+  log
+}
+
+const past_and_to_come = "2026-12-19 21:00 1h\n2037-02-07 21:00 1h\n"
+
+fn plan_saturdays(options: Str, outages: Str = past_and_to_come) -> CommandResult {
+  var result = CommandResult {}
+  with_log(three_saturdays(), () => {
+    write_file("windows", outages)
+    result = run_command("plan --log log --windows windows {options}")
+  })
+
+  result
+}
+
+test "--per-file can make a week of small files the worst, though it has a gap" with scenarios {
+  result = plan_saturdays("--speed 1MB/s --lead 1h --per-file 1m")
+  expect result.exit_code == 0 and result.stderr.contains("has passed")
+  expect result.stdout == """
+    Scheduled 2 of 2 teams, copying at 1.0 MB/s.
+    The log runs from Sat 2026-12-05 20:00 UTC to Sat 2026-12-19 22:00 UTC.
+
+    Sat 2037-02-07 21:00 UTC, for 1h: 11m 20s of copying
+      Start the earlier copy no sooner than Sat 2037-02-07 20:00 UTC.
+      Move hr in 9m 20s
+        had it been          left to copy    time  saved in the window
+        Sat 2026-12-05  3 files, 300.0 MB      8m              0 files
+        Sat 2026-12-12   1 file, 360.0 MB      7m               1 file
+        Sat 2026-12-19   8 files, 80.0 MB  9m 20s              0 files  (some hours are unknown)
+      Move tax in 2m
+        had it been        left to copy  time  saved in the window
+        Sat 2026-12-05     0 files, 0 B    0s              0 files
+        Sat 2026-12-12  1 file, 60.0 MB    2m              0 files
+        Sat 2026-12-19     0 files, 0 B    0s              0 files  (some hours are unknown)
+
+    Between hr and tax: 2 moves on 2 days, which isn't regular
+        Sat 2026-12-05 20:00 UTC  copied  hr/x -> tax/x
+        Sat 2026-12-12 20:00 UTC  folder  tax/d -> hr/d
+
+    """
+}
+
+test "--since can leave too few whole weeks, and leaves out the earlier trade" with scenarios {
+  result = plan_saturdays("--speed 1MB/s --lead 1h --since 2026-12-12")
+  expect result.exit_code == 3
+  expect result.stdout == """
+    Scheduled 0 of 2 teams, copying at 1.0 MB/s.
+    The log runs from Sat 2026-12-12 20:00 UTC to Sat 2026-12-19 22:00 UTC.
+
+    Sat 2037-02-07 21:00 UTC, for 1h: not used
+      Unknown for every team: it was watched throughout in 1 week, of the 2 needed.
+
+    Not scheduled: hr
+      Sat 2037-02-07 21:00 UTC: unknown
+
+    Not scheduled: tax
+      Sat 2037-02-07 21:00 UTC: unknown
+
+    Between hr and tax: 1 move on 1 day, which isn't regular
+        Sat 2026-12-12 20:00 UTC  folder  tax/d -> hr/d
+
+    """
+}
+
+test "a speed in bits is refused" with scenarios {
+  result = plan_saturdays("--speed 100Mb/s")
+  expect result.exit_code == 2 and result.stdout == "" and result.stderr.contains("bytes")
+}
+
+test "of two windows that overlap, the later is refused by its line" with scenarios {
+  result = plan_saturdays("--speed 1MB/s --lead 1h", "2037-02-07 21:59 1h\n2037-02-07 21:00 1h\n")
+  expect result.exit_code == 2 and result.stdout == ""
+  expect result.stderr.contains("moving-hour: windows, line 1: it overlaps an earlier window")
 }
 
 // One Saturday evening of four teams, of which hr and payroll trade.

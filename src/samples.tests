@@ -5,7 +5,7 @@ import ./history { History }
 import ./hours { Hour }
 import ./journal { Batch, Entry, Loss }
 import ./leftover { Change, FileSize }
-import ./moves { Move }
+import ./moves { Kind, Move }
 
 // Takes a time in UTC, such as "2027-02-01 09:00".
 pub fn at(text: Str) -> Moment {
@@ -27,13 +27,18 @@ pub fn idle(names: [Text], from: Str, to: Str) -> Sample {
   sample
 }
 
+// The same teams are watched again, after a break.
+pub fn Sample.resume(edit self, from: Str, to: Str) {
+  for hour, entries in idle(@names, from, to).entries { @entries[hour] = entries }
+}
+
 pub fn Sample.change(edit self, when: Str, path: Str, size: FileSize?) {
   batch = Batch { from: at(when), to: at(when), changes: [Change { path, size }] }
   @entries[hour_at(when)].push(:watched(batch))
 }
 
-pub fn Sample.move(edit self, when: Str, from: Str, to: Str) {
-  batch = Batch { from: at(when), to: at(when), moves: [Move { from, to, kind: :file }] }
+pub fn Sample.move(edit self, when: Str, from: Str, to: Str, kind: Kind = :file) {
+  batch = Batch { from: at(when), to: at(when), moves: [Move { from, to, kind }] }
   @entries[hour_at(when)].push(:watched(batch))
 }
 
