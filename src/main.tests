@@ -276,10 +276,8 @@ fn with_patchy_morning(scene: fn()) {
   log.hide("2026-12-07 12:00", "tax/private")
   with_log(log, () => {
     last_hour = "log/2026-12-07T13Z.jsonl"
-    write_file(
-      last_hour,
-      ((read_file(last_hour) else panic("it's logged")).bytes) + `{"type": "wat`,
-    )
+    logged = read_file(last_hour) else panic("that hour is logged")
+    write_file(last_hour, "{logged}\{\"type\": \"wat")  // as a power cut may leave it
     scene()
   })
 }

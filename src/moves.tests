@@ -8,14 +8,14 @@ fn listed(path: Str) -> unix.Change { unix.Change { ..event(:created, path), was
 
 // Every file was last modified at `date`, and the events are `gap` apart.
 fn moves_in(events: [unix.Change], date: Moment = noon - 24h, gap: Duration = 1s) -> List<Move> {
-  var spotter = Spotter.new(), found = List<Move>()
+  var spotter = Spotter.new()
   for at, change in events {
     now = noon + gap * at
-    if spotter.note(change, now, _ => date) is some(move) { found.push(move) }
+    spotter.note(change, now, _ => date)
     spotter.forget_old(now)
   }
 
-  found + spotter.take_settled(noon + gap * events.size, is_ending: true)
+  spotter.take_moves(noon + gap * events.size, is_ending: true)
 }
 
 test "the halves of a rename are paired by their number" {
@@ -35,11 +35,10 @@ test "a rename within a team, or of a team's own folder, isn't a move" {
 
 test "half a move is forgotten" {
   var spotter = Spotter.new()
-  _ = spotter.note(event(:moved_away, "hr/a", 1), noon, _ => none)
-  _ = spotter.note(event(:created, "hr/b"), noon, _ => none)
+  spotter.note(event(:moved_away, "hr/a", 1), noon, _ => none)
+  spotter.note(event(:created, "hr/b"), noon, _ => none)
   spotter.forget_old(noon + 2m)
-  expect spotter.departures.is_empty() and spotter.arrivals.is_empty()
-  expect spotter.writes == Writes.new()
+  expect spotter.departures.is_empty() and spotter.sightings == Sightings.new()
 }
 
 test "a copy whose original is then removed is a move, however long it takes" {
@@ -77,6 +76,12 @@ test "a file at the top of the share, or in a team of a like name, doesn't hide 
   other = each(event(:removed, "a"), event(:written, "a"), event(:written, "taxi/a"))
   events = [event(:written, "tax/a"), other, event(:removed, "taxi/a")]
   expect moves_in(events) == [Move { from: "taxi/a", to: "tax/a", kind: :copied }]
+}
+
+test "of several copies, the latest to be made decides, and else the latest to be written over" {
+  (first, to) = each((event(:created, "tax/a"), "tax/a"), (event(:written, "tax/a"), "law/a"))
+  expect moves_in([first, event(:written, "law/a"), event(:removed, "hr/a")])
+    == [Move { from: "hr/a", to, kind: :copied }]
 }
 
 test "a date has to be older than the overwriting, and not than an earlier save" {

@@ -2,7 +2,6 @@
 import system
 import unix
 import ./hours
-import ./moves { Move }
 import ./teams
 
 // How late the end of a batch may be noticed. Any later, and the watcher was stopped or asleep, or
@@ -46,11 +45,7 @@ pub fn hours_of_loss(began: Moment, now: Moment) -> List<hours.Hour> {
 pub type Touch = contents | metadata
 
 // The paths that have had events since the last batch.
-pub data Pending {
-  files: Map<Text, Touch> = Map(),
-  removed_folders: Set<Text> = Set(),
-  moves: List<Move> = [],
-}
+pub data Pending { files: Map<Text, Touch> = Map(), removed_folders: Set<Text> = Set() }
 
 pub fn Pending.is_full(self) -> Bool { @files.size + @removed_folders.size >= full_batch }
 

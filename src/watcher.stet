@@ -135,8 +135,7 @@ fn Watcher.read_events(edit self, wait: Duration) -> Size {
         if change.is_folder { @note_folder(change) }
         @pending.note(change)
         if is_overdue { @overdue.note(change) }
-        found = @spotter.note(change, now, path => modified(@share, path))
-        if found is some(move) { @pending.moves.push(move) }
+        @spotter.note(change, now, path => modified(@share, path))
       }
     }
   }
@@ -253,7 +252,7 @@ fn Watcher.end_batch(edit self, is_last: Bool = false) {
   hour = hours.containing(@from)
   listing = (hour, @list_teams())
   unseen = @unreadable.keys() + @ground.mounts.remote_folders()
-  moved = @pending.moves + @spotter.take_settled(now, is_last)
+  moved = @spotter.take_moves(now, is_last)
   var batch = Batch { from: @from, to: cut.to, moves: moved, unseen }
   @measure(edit batch)
   batch.unseen = teams.one_each(batch.unseen)
