@@ -1,18 +1,18 @@
 // The loop that reads the kernel's events, measures the files, and adds to the log.
-import file_trees
 import file_watch
 import io
 import system
 import tasks
-import unix
 import ./anchors { Anchors }
 import ./hours
+import ./inspect
 import ./journal { Batch, Cause, Loss }
 import ./leftover { Change, FileSize }
 import ./mounts { Mounts }
 import ./moves { Spotter }
 import ./recorder { Pending }
 import ./teams
+import ./unwatched { Unwatched }
 
 pub table Problem | message: LogLine {
   share_gone      | "the share was removed, moved, replaced or unmounted"
@@ -31,10 +31,10 @@ type Watcher {
   anchors: Anchors,
   ground: Ground,
   from: Moment,  // when the pending batch began
+  unwatched: Unwatched,
   pending: Pending = Pending {},
   overdue: Pending = Pending {},  // the part of that which came late, and is the next batch's too
   spotter: Spotter = Spotter.new(),
-  unreadable: Map<Text, Bool> = Map(),  // the folders that aren't watched, and if each was retried
   logged_teams: (hours.Hour, List<Text>)? = none,
 }
 
@@ -49,8 +49,19 @@ fn start(share: Path, log: Path, excluded: [Text]) -> Watcher {
   anchored = anchors.open(share)
   ground = read_ground(share, anchored, excluded)
   tree = file_watch.watch_tree_filtered(share, [], (path, _) => is_excluded(path, excluded))
-  var watcher = Watcher { share, log, excluded, tree, anchors: anchored, ground, from: Clock.now() }
-  watcher.find_unreadable()
+  from = Clock.now()
+  found = unwatched.find(share, excluded)
+  watcher = Watcher {
+    share,
+    log,
+    excluded,
+    tree,
+    anchors: anchored,
+    ground,
+    from,
+    unwatched: found,
+  }
+
   for entry in io.list(share) {
     if entry.stat.kind == :link { Log.line("{entry.name} is a link, so it isn't watched") }
   }
@@ -83,7 +94,7 @@ fn is_excluded(path: [u8], excluded: [Text]) -> Bool {
 
 fn read_ground(share: Path, anchored: Anchors, excluded: [Text]) -> Ground {
   real_path = io.real_path(share)
-  if max(real_path.size, "{share}".size) > max_share_path { fail Problem.share_too_deep }
+  if max(real_path.size, "{share}".size) > inspect.max_share_path { fail Problem.share_too_deep }
   var found = mounts.of_share(io.read("/proc/self/mounts"), real_path)
   if found.is_remote { fail Problem.share_remote }
   found.inside.retain(mount => not excluded.has(teams.of(mount.path)))
@@ -122,20 +133,18 @@ fn Watcher.read_events(edit self, wait: Duration) -> Size {
   now = Clock.now()
   is_overdue = now >= recorder.due(@from)
   for change in changes {
-    if change.is_folder and is_too_deep(change.name) { @add_unreadable(change.name) }
     match change.kind {
       :watch_ended => fail Problem.share_gone
       :events_lost => {
         @log_loss(began, :overflow)
-        for _, edit was_retried in @unreadable { was_retried = true }
-        @find_unreadable()
+        @unwatched.note_loss()
       }
-      :unreadable => @add_unreadable(change.name)
+      :unreadable => @unwatched.add(change.name)
       else => {
-        if change.is_folder { @note_folder(change) }
+        if change.is_folder { @unwatched.note_folder(change) }
         @pending.note(change)
         if is_overdue { @overdue.note(change) }
-        @spotter.note(change, now, path => modified(@share, path))
+        @spotter.note(change, now, path => inspect.modified(@share, path))
       }
     }
   }
@@ -148,77 +157,6 @@ fn Watcher.read_events(edit self, wait: Duration) -> Size {
 fn Watcher.catch_up(edit self) {
   stop = Clock.monotonic() + 5s
   while @read_events(10ms) >= 100 and Clock.monotonic() < stop {}
-}
-
-// Linux can't watch a folder whose whole path is over 4,095 bytes, and the watch skips it without a
-// word. So that's split between the share's own path and the path inside it.
-const max_share_path = 1000
-
-fn is_too_deep(folder: [u8]) -> Bool { folder.size > 3072 }
-
-// The watch says when an unreadable folder arrives, but not that one was there all along.
-fn Watcher.find_unreadable(edit self) {
-  file_trees.walk("{@share}/.", entry => {
-    path = system.decode_file_name(entry.relative_path)
-    if @excluded.has(path) { return :skip }
-    is_shut = entry.event is :found(:folder) and is_out_of_reach(@share, path)
-    if is_shut or entry.event is :failed(_) {
-      @add_unreadable(entry.relative_path)
-      return :skip
-    }
-
-    :enter
-  })
-}
-
-fn Watcher.add_unreadable(edit self, name: [u8]) {
-  folder = system.decode_file_name(name)
-  if not @unreadable.has(folder) {
-    Log.line("can't watch {folder}, so its team's hours are unknown")
-  }
-
-  @unreadable[folder] = false
-}
-
-// The watch tries a folder again at an event on the folder itself, and after a loss. One that
-// becomes readable in any other way, as when a folder above it is unlocked, still isn't watched.
-//
-// If the try fails at a path that had a watch already, as when a folder takes the place of an empty
-// one, the watch doesn't say so. So this looks for itself.
-fn Watcher.note_folder(edit self, change: unix.Change) {
-  folder = system.decode_file_name(change.name)
-  if change.kind is not :created | :moved_here and not @unreadable.has(folder) { return }
-  if tasks.uncanceled(forever, () => is_unreadable(@share, folder, was_retried: true)) {
-    @add_unreadable(change.name)
-  } else if edit @unreadable.get(folder) is some(was_retried) {
-    was_retried = true
-  }
-}
-
-// If a link has taken the place of a folder on the way, whatever it leads to is another file.
-fn stat(share: Path, path: Str) -> system.Stat? {
-  io.Folder.open_to_read(share).stat(path) catch io.Error { reason: :link, .. } { none }
-}
-
-// A file that can't be looked at is logged as unseen when its batch is measured.
-fn modified(share: Path, path: Str) -> Moment? {
-  file = try (stat(share, path) catch _ { none })
-  file.modified.moment()
-}
-
-fn is_unreadable(share: Path, folder: Str, was_retried: Bool) -> Bool {
-  _ = io.Folder.open_to_read(share).list_names(folder) catch e {
-    return e.reason is not :missing | :not_folder | :link
-  }
-
-  not was_retried or is_out_of_reach(share, folder)
-}
-
-// A folder that can be listed still can't be watched if it's too deep, or can't be entered. If it
-// can't, a look at any name in it is denied.
-fn is_out_of_reach(share: Path, folder: Str) -> Bool {
-  _ = stat(share, "{folder}/any".trim_prefix("/")) catch _ { return true }
-  is_too_deep(folder)
 }
 
 fn Watcher.log_loss(self, began: Moment, cause: Cause) {
@@ -251,7 +189,7 @@ fn Watcher.end_batch(edit self, is_last: Bool = false) {
 
   hour = hours.containing(@from)
   listing = (hour, @list_teams())
-  unseen = @unreadable.keys() + @ground.mounts.remote_folders()
+  unseen = @unwatched.paths() + @ground.mounts.remote_folders()
   moved = @spotter.take_moves(now, is_last)
   var batch = Batch { from: @from, to: cut.to, moves: moved, unseen }
   @measure(edit batch)
@@ -261,8 +199,7 @@ fn Watcher.end_batch(edit self, is_last: Bool = false) {
   (@from, @logged_teams) = (cut.next_from, listing)
   @pending = replace(edit @overdue, Pending {})
   @spotter.forget_old(@from)
-  share = @share
-  @unreadable.retain((folder, was_retried) => is_unreadable(share, folder, was_retried))
+  @unwatched.forget_recovered()
 }
 
 fn Watcher.list_teams(self) -> List<Text> {
@@ -270,18 +207,23 @@ fn Watcher.list_teams(self) -> List<Text> {
   folders.map(entry => copy entry.name).filter(name => not @excluded.has(name))
 }
 
+// Some disks keep dates to two seconds, so a date that was set during a batch may seem that much
+// older than the batch.
+const date_precision = 2s
+
 // Looks at each pending file as it is now. The removals come first, since whatever is there now was
 // put there after them.
 fn Watcher.measure(self, edit batch: Batch) {
   var removals = @pending.removed_folders.map(path => Change { path }), saves = List<Change>()
   for path, touch in @pending.files {
-    found = stat(@share, path) catch _ {
+    found = inspect.stat(@share, path) catch _ {
       batch.unseen.push(path)
       continue
     }
 
     if found is some(file) and file.kind != :folder {
-      if touch is :metadata and file.modified.moment() < @from - 2s { continue }
+      // A new date is a change, since a copier goes by dates. A new mode or owner isn't.
+      if touch is :metadata and file.modified.moment() < @from - date_precision { continue }
       saves.push(Change { path, size: FileSize(file.size) })
     } else {
       removals.push(Change { path })

@@ -192,7 +192,7 @@ test "a locked folder stays unseen if the watch tries it again in vain, and does
   as_owner(() => file_details.chmod("share/hr/scans", 0o700))
 
   // Linux gives just this event while the empty folder that it replaced is still open somewhere.
-  watcher.note_folder(unix.Change {
+  watcher.unwatched.note_folder(unix.Change {
     id: 1,
     kind: :metadata_changed,
     is_folder: true,
