@@ -1,4 +1,4 @@
-import ./samples
+import ./samples { zone_of }
 
 test "each hour lists its distinct files, or says why it's unknown" {
   var log = samples.idle(["hr", "tax"], "2027-02-01 08:00", "2027-02-01 13:00")
@@ -27,7 +27,7 @@ test "the week shows each hour's busiest count, and never shows an unknown hour 
   log.forget("2027-02-08 14:00")
   log.forget("2027-02-07 22:00")
 
-  lines = by_week(log.history(), zone.parse_posix("CET-1") else panic("a valid rule")).lines()
+  lines = by_week(log.history(), zone_of("CET-1")).lines()
   expect lines[3..].join("\n") == """
     hr
          0     3     6     9     12    15    18    21

@@ -1,8 +1,6 @@
-import ./samples { at }
+import ./samples { at, berlin, zone_of }
 
 fn date(text: Str) -> time.Date { time.Date.parse(text) else panic("{text} is a date") }
-
-fn zone_of(rule: Str) -> Zone { zone.parse_posix(rule) else panic("a valid rule") }
 
 // The only window opens at 21:00 on 7 February in Tokyo.
 fn agreed_by(names: [Text], file: Str) -> Agreed {
@@ -81,7 +79,7 @@ test "an avoid may last until the end of the calendar" {
 
 test "an avoid forbids just the windows that have a minute on its day, as the clocks change" {
   // The second zone's clocks change at midnight.
-  local = zone_of(each("CET-1CEST,M3.5.0,M10.5.0/3", "CST5CDT,M3.5.0/0,M10.5.0/1"))
+  local = zone_of(each(berlin, "CST5CDT,M3.5.0/0,M10.5.0/1"))
   day = date(each("2027-03-28", "2027-10-31"))
   for half_hour in -48..96 {
     window = Window { start: day.start_of_day() + 30m * half_hour, length: 90m }
@@ -151,11 +149,11 @@ test "a keep line only encodes a name that wouldn't single its team out" {
 }
 
 test "a keep line names its window to the millisecond, even as the clocks go back" {
-  berlin = zone_of("CET-1CEST,M3.5.0,M10.5.0/3")
+  local = zone_of(berlin)
   opens = "2027-10-31 {each("00:00", "02:30", "02:30:15", "02:30:00.500")}"
-  to_come = windows.parse("{opens} 1h", berlin)
+  to_come = windows.parse("{opens} 1h", local)
   seen = History.new(["hr"])
-  line = keep_line(0, to_come[0], seen, berlin)
+  line = keep_line(0, to_come[0], seen, local)
   expect line == "keep {opens} hr\n"
-  expect resolve(parse(line), seen, to_come, berlin).is_kept(0)
+  expect resolve(parse(line), seen, to_come, local).is_kept(0)
 }

@@ -1,5 +1,5 @@
 import zone { Zone }
-import ./samples { Sample, at, hour_at }
+import ./samples { Sample, at, hour_at, text_of, zone_of }
 import ./windows { Window }
 
 const copier = Copier { bytes_per_second: 1000 }
@@ -97,7 +97,7 @@ test "the files saved in a window are counted over all of its hours" {
 
 // All of these change on the last Sundays of March and October.
 table Clocks      | rule: Str {
-  london          | "GMT0BST,M3.5.0/1,M10.5.0"
+  london          | samples.london
   off_the_hour    | "STD-9:30DST,M3.5.0,M10.5.0/3"
   by_half_an_hour | "STD-10:30DST-11,M3.5.0,M10.5.0"
   by_two_hours    | "STD0DST-2,M3.5.0/1,M10.5.0/3"
@@ -126,7 +126,7 @@ test "whatever the clocks do, a week is judged over the real times on the clock,
   lead: Quarters,
   length: Quarters,
 ) {
-  local = zone.parse_posix(each(Clocks.all).rule) else panic("a valid rule")
+  local = zone_of(each(Clocks.all).rule)
   (planned, logged) = (each(Sunday.all).planned, each(Sunday.all).logged)
   wall = Zone.new_utc().to_local(at("{planned} 00:00") - 2h + 15m * opening)
   (:unique(start) | :ambiguous(start, _)) = local.to_moment(wall) else return
@@ -134,9 +134,8 @@ test "whatever the clocks do, a week is judged over the real times on the clock,
 
   // The log has the two days around that midnight, and a new file in each hour.
   quarters = quarters_from(at("{logged} 00:00") - 24h, 4 * 48)
-  names = quarters.map(moment => copy "{moment}".first_bytes(16))
-  var log = samples.idle(["hr"], names[0], "{logged} 23:00")
-  for hour in 0..47 { log.change(names[4 * hour], "hr/{hour}", 1) }
+  var log = samples.idle(["hr"], text_of(quarters[0]), "{logged} 23:00")
+  for hour in 0..47 { log.change(text_of(quarters[4 * hour]), "hr/{hour}", 1) }
   seen = log.history()
   weeks = rehearsals.of(Window { start, length: 15m * length }, 15m * lead, seen.hours, local)
   [week] = weeks else panic("one week is logged")

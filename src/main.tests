@@ -880,11 +880,9 @@ test "--quiet goes by the local clock, and leaves out every unknown hour" with s
     """
 }
 
-const london = "GMT0BST,M3.5.0/1,M10.5.0"
-
 fn plan_in_london(log: Sample, outage: Str, options: Str = "") -> CommandResult {
   var result = CommandResult {}
-  with_log(log, time_zone: london, () => {
+  with_log(log, time_zone: samples.london, () => {
     write_file("windows", outage)
     result = run_command("plan --log log --windows windows --speed 40MB/s {options}".trim())
   })
@@ -969,9 +967,7 @@ test "where the clocks don't change, no hour is added to the lead or the window"
 }
 
 // Window n opens at n o'clock on the nth Saturday from 7 February 2037.
-fn opening(n: Int) -> Text {
-  copy "{samples.at("2037-01-31 00:00") + 169h * n}".first_bytes(16).replace("T", " ")
-}
+fn opening(n: Int) -> Text { samples.text_of(samples.at("2037-01-31 00:00") + 169h * n) }
 
 fn numbered(team: Int) -> Text { "t{team.zero_pad(2)}" }
 

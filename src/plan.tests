@@ -114,7 +114,7 @@ fn moment_of(minute: Int) -> Moment { at("2027-02-01 00:00") + 1m * minute }
 fn sample_of(events: [Event]) -> Sample {
   var log = samples.idle(team_names, "2027-02-01 00:00", "2027-02-16 00:00")
   for event in events {
-    when = "{moment_of(event.minute())}".first_bytes(16)
+    when = samples.text_of(moment_of(event.minute()))
     match event.what {
       :save(team, file, size) => log.change(when, "{team_names[team]}/{file}", size)
       :remove(team, file) => log.change(when, "{team_names[team]}/{file}", none)
@@ -124,7 +124,7 @@ fn sample_of(events: [Event]) -> Sample {
   }
 
   for event in events {
-    if event.what is :gap { log.leave_gap("{moment_of(event.minute())}".first_bytes(16)) }
+    if event.what is :gap { log.leave_gap(samples.text_of(moment_of(event.minute()))) }
   }
 
   log

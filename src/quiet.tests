@@ -1,11 +1,9 @@
-import ./samples { Sample }
+import ./samples { Sample, berlin, zone_of }
 
 // It begins on a Monday.
 fn two_weeks() -> Sample {
   samples.idle(["hr", "tax"], "2027-02-01 00:00", "2027-02-15 00:00")
 }
-
-fn clock(rule: Str) -> Zone { zone.parse_posix(rule) else panic("a valid rule") }
 
 // The hours of the week that aren't quiet for hr.
 fn ruled_out(log: Sample, rule: Str = "UTC0") -> List<Int> {
@@ -13,7 +11,7 @@ fn ruled_out(log: Sample, rule: Str = "UTC0") -> List<Int> {
   var found = List<Int>()
   for hour, is_quiet in quiet_hours(
     seen.teams[0],
-    seen.hours.map(hour => place_of(hour, clock(rule))),
+    seen.hours.map(hour => place_of(hour, zone_of(rule))),
   ) {
     if not is_quiet { found.push(hour) }
   }
@@ -70,7 +68,6 @@ test "half an hour off UTC, one week has to have seen both halves of an hour" {
 }
 
 test "an hour that the clocks skip isn't seen, and one that they repeat counts both times" {
-  berlin = "CET-1CEST,M3.5.0,M10.5.0/3"
   sunday_at_two = 6 * 24 + 2
   spring = samples.idle(["hr"], "2027-03-22 00:00", "2027-03-29 00:00")
   expect ruled_out(spring, berlin) == [sunday_at_two]
@@ -125,7 +122,7 @@ const model_hours = 14 * 24
 fn sample_of(events: [Event]) -> Sample {
   var log = samples.idle(["0", "1"], model_start, "2027-02-16 00:00")
   for event in events {
-    when = "{event.start()}".first_bytes(16)
+    when = samples.text_of(event.start())
     match event.what {
       :save(team) => log.change(when, "{team}/a", 1)
       :remove(team) => log.change(when, "{team}/a", none)
@@ -197,7 +194,7 @@ test "the stretches are those of a model that works from the events" (
   second = List.filled_by(168, hour => model_is_quiet(events, 1, hour, ahead))
   both = List.filled_by(168, hour => first[hour] and second[hour])
 
-  found = find(sample_of(events).history(), clock(rule), length)
+  found = find(sample_of(events).history(), zone_of(rule), length)
   expect found.all_teams == model_stretches(both, length)
   expect found.by_team == [model_stretches(first, length), model_stretches(second, length)]
 }

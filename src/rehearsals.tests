@@ -1,4 +1,4 @@
-import ./samples { at, hour_at }
+import ./samples { at, berlin, hour_at, zone_of }
 
 fn starts(window: Str, first: Str, last: Str, local: Zone = Zone.new_utc()) -> List<Moment> {
   logged = [hour_at(first), hour_at(last)]
@@ -13,18 +13,15 @@ test "there's one for each week that reaches into the log, however far off the w
 }
 
 test "a summer window is rehearsed at the same time on the winter's clock" {
-  berlin = zone.parse_posix("CET-1CEST,M3.5.0,M10.5.0/3") else panic("a valid rule")
-  expect starts("2027-04-10 20:00", "2027-03-26 00:00", "2027-04-04 00:00", berlin)
+  expect starts("2027-04-10 20:00", "2027-03-26 00:00", "2027-04-04 00:00", zone_of(berlin))
     == [at("2027-03-27 21:00"), at("2027-04-03 20:00")]
 }
 
 test "a time that the clocks skip is rehearsed an hour on, and one they repeat at its first" {
-  berlin = zone.parse_posix("CET-1CEST,M3.5.0,M10.5.0/3") else panic("a valid rule")
-
   // Both windows are at 02:30 on a Sunday.
-  expect starts("2027-04-11 00:30", "2027-03-27 00:00", "2027-03-29 00:00", berlin)
+  expect starts("2027-04-11 00:30", "2027-03-27 00:00", "2027-03-29 00:00", zone_of(berlin))
     == [at("2027-03-28 01:30")]
-  expect starts("2027-11-14 01:30", "2027-10-30 00:00", "2027-11-01 00:00", berlin)
+  expect starts("2027-11-14 01:30", "2027-10-30 00:00", "2027-11-01 00:00", zone_of(berlin))
     == [at("2027-10-31 00:30")]
 }
 

@@ -1,6 +1,7 @@
 // Logs for the tests to read.
 import json
 import time
+import zone { Zone }
 import ./history { History }
 import ./hours { Hour }
 import ./journal { Batch, Entry, Loss }
@@ -12,7 +13,17 @@ pub fn at(text: Str) -> Moment {
   time.parse("{text.replace(" ", "T")}:00Z") else panic("{text} is a time")
 }
 
+// The other way, leaving out any seconds.
+pub fn text_of(moment: Moment) -> Text { zone.format("%Y-%m-%d %H:%M", moment) }
+
 pub fn hour_at(text: Str) -> Hour { hours.containing(at(text)) }
+
+// Takes a rule as TZ would give it, such as "JST-9".
+pub fn zone_of(rule: Str) -> Zone { zone.parse_posix(rule) else panic("{rule} is a valid rule") }
+
+// The clocks change in both on the last Sundays of March and October.
+pub const berlin = "CET-1CEST,M3.5.0,M10.5.0/3"
+pub const london = "GMT0BST,M3.5.0/1,M10.5.0"
 
 pub type Sample { names: List<Text>, pub readonly entries: Map<Hour, List<Entry>> = Map() }
 

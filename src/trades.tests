@@ -22,7 +22,7 @@ test "many moves on one local day, or moves to a team that has gone, don't" {
   for n in 0..100 { log.move("2027-02-01 23:00", "hr/{n}", "tax/{n}") }
   for day in [2, 3] { log.move("2027-02-0{day} 01:00", "hr/a", "tax/a") }
   for day in 1..=5 { log.move("2027-02-0{day} 10:00", "legal/a", "closed/a") }
-  expect groups_in(log, zone.parse_posix("JST-9") else panic("a valid rule")).size == 4
+  expect groups_in(log, samples.zone_of("JST-9")).size == 4
 }
 
 test "a moved team is in no group, and doesn't link its partners" {
