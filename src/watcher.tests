@@ -1,29 +1,15 @@
-import clock { FakeClock, FakeRandom }
 import file_details
 import sim
-import system { Disks, FakeDisk, FakeLog }
-import unix { FakeWatch }
+import unix
 import ./coverage
 import ./leftover { Work }
 
-fn office() -> FakeDisk {
-  var disk = FakeDisk.new()
-  for path in ["share/finance/old", "share/hr/old", "log/lock"] { disk.files[path] = [0; 9] }
-  disk.files["/proc/self/mounts"] = []
-  disk.time = 0  // These files were last changed long ago.
-  disk
-}
+with watcher
 
-with Fs, Disk, Disks, FileInfo, FileControl = office(),
-  Watch = FakeWatch.new(),
-  Clock = FakeClock.new(),
-  Random = FakeRandom.new(),
-  Log = FakeLog.new()
-
-fn pause(time: Duration) { _ = tasks.sleep(time) }
+pub fn pause(time: Duration) { _ = tasks.sleep(time) }
 
 // Runs the watcher while people work, and stops it as soon as they've finished.
-fn watch_while<E>(work: concurrent fn() fails E, excluded: [Text] = []) {
+pub fn watch_while<E>(work: concurrent fn() fails E, excluded: [Text] = []) {
   tasks.cancel_when(
     () => run("share", "log", excluded),
     () => {
@@ -33,32 +19,52 @@ fn watch_while<E>(work: concurrent fn() fails E, excluded: [Text] = []) {
   )
 }
 
-// The same, but the watcher reads no event until they've finished, as on a busy machine.
+// A watcher that has started, but reads no event until a test has it do so.
+pub type Held { watcher: Watcher }
+
+pub fn start_held(excluded: [Text] = []) -> Held {
+  Held { watcher: start("share", "log", excluded) }
+}
+
+pub fn Held.catch_up(edit self) { @watcher.catch_up() }
+
+pub fn Held.end_batch(edit self) { @watcher.end_batch() }
+
+pub fn Held.note_folder(edit self, change: unix.Change) { @watcher.unwatched.note_folder(change) }
+
+// Lets it run while people work, and stops it as soon as they've finished.
+pub fn Held.run_while<E>(edit self, work: concurrent fn() fails E) {
+  tasks.cancel_when(() => @watcher.record(), () => work() catch _ { panic("the work failed") })
+}
+
+// The watcher reads no event until people have finished, as on a busy machine.
 fn watch_lagging<E>(work: fn() fails E, excluded: [Text] = []) {
-  var watcher = start("share", "log", excluded)
+  var held = start_held(excluded)
   work() catch _ { panic("the work failed") }
-  tasks.cancel_when(() => watcher.record(), () => pause(1s))
+  held.run_while(() => pause(1s))
 }
 
 fn watch_either_way<E>(work: concurrent fn() fails E, excluded: [Text] = []) {
   if each(true, false) { watch_while(work, excluded) } else { watch_lagging(work, excluded) }
 }
 
-fn in_share(share: Path, path: Str) -> Path { share.inside(path) else panic("a plain path") }
+pub fn in_share(share: Path, path: Str) -> Path { share.inside(path) else panic("a plain path") }
 
-fn save(path: Str, size: Size) { io.save(in_share("share", path), List.filled(size, u8(0))) }
+pub fn save(path: Str, size: Size) { io.save(in_share("share", path), List.filled(size, u8(0))) }
 
-fn entries() -> List<journal.Entry> {
+pub fn entries() -> List<journal.Entry> {
   journal.logged_hours("log").flat_map(hour => journal.read("log", hour))
 }
 
-fn batches() -> List<Batch> {
+pub fn batches() -> List<Batch> {
   entries().filter_map(e => if e is :watched(b) { b } else { none })
 }
 
-fn work_seen() -> Work {
+pub fn work_seen() -> Work {
   leftover.work_after(batches().flat_map(batch => batch.changes))
 }
+
+pub fn unseen_by_batch() -> List<Text> { batches().map(batch => batch.unseen.join(" ")) }
 
 fn moves_seen() -> List<moves.Move> { batches().flat_map(batch => batch.moves) }
 
@@ -145,211 +151,6 @@ test "the watcher stops if the share goes, or if it can't keep its log" {
   expect watch_while(() => pause(5m)) fails io.Error { reason: :full, .. }
 }
 
-test "a folder is unseen for as long as it can't be read" {
-  arrives_later = each(false, true)
-  first_place: Path = if arrives_later { "elsewhere" } else { "share/hr/private" }
-  io.make_folders(first_place)
-  file_details.chmod(first_place, 0o300)
-  watch_while(() => {
-    if arrives_later { io.rename(first_place, "share/hr/private") }
-    pause(130s)
-    file_details.chmod("share/hr/private", 0o700)
-    pause(1m)
-    save("hr/private/a", 3)
-  })
-
-  expect batches().map(batch => batch.unseen.join(" "))
-    == ["hr/private", "hr/private", "hr/private", ""]
-  expect work_seen().files == 1
-}
-
-test "a folder that can't be read is unseen, though it took the place of an empty one" {
-  io.make_folders("share/hr/scans")
-  io.make_folders("scans")
-  file_details.chmod("scans", each(0, 0o300, 0o600))
-  var watcher = start("share", "log", [])
-  as_owner(() => io.rename("scans", "share/hr/scans"))
-  tasks.cancel_when(
-    () => watcher.record(),
-    () => {
-      pause(130s)
-      file_details.chmod("share/hr/scans", 0o700) catch _ { panic("the folder is there") }
-      pause(1m)
-      save("hr/scans/a", 3) catch _ { panic("the folder is open") }
-    },
-  )
-
-  expect batches().map(batch => batch.unseen.join(" ")) == ["hr/scans", "hr/scans", "hr/scans", ""]
-  expect Log.lines.count(line => line.contains("can't watch hr/scans,")) == 1
-  expect work_seen().files == 1 and entries().all(entry => entry is :watched(_))
-}
-
-test "a locked folder stays unseen if the watch tries it again in vain, and doesn't say so" {
-  io.make_folders("share/hr/scans")
-  file_details.chmod("share/hr/scans", 0)
-  var watcher = start("share", "log", [])
-  file_details.chmod("share/hr", 0)
-  as_owner(() => file_details.chmod("share/hr/scans", 0o700))
-
-  // Linux gives just this event while the empty folder that it replaced is still open somewhere.
-  watcher.unwatched.note_folder(unix.Change {
-    id: 1,
-    kind: :metadata_changed,
-    is_folder: true,
-    name: "hr/scans".bytes,
-  })
-
-  file_details.chmod("share/hr", 0o700)
-  for _ in 0..2 { watcher.end_batch() }
-  expect batches().map(batch => batch.unseen.join(" ")) == ["hr/scans", "hr/scans"]
-}
-
-test "a folder that can be listed but not entered stays unseen" {
-  io.make_folders("share/hr/private")
-  file_details.chmod("share/hr/private", 0)
-  watch_while(() => {
-    file_details.chmod("share/hr/private", 0o600)
-    pause(2m)
-  })
-
-  expect batches().map(batch => batch.unseen.join(" "))
-    == ["hr/private", "hr/private", "hr/private"]
-}
-
-table Mode   | bits: Int {
-  locked     | 0
-  unlistable | 0o300
-  list_only  | 0o600
-  open       | 0o700
-}
-
-type LockStep = lock_outer(Mode) | lock_inner(Mode) | make_inner | rest(Bool)
-
-type LockSteps = List<LockStep> where it.size <= 8
-
-// Does something as a user who may go anywhere. The watcher reads no event meanwhile.
-fn as_owner<E>(work: fn() fails E) {
-  Fs.ignores_modes = true
-  work() catch _ {}  // The inner folder may not be there yet.
-  Fs.ignores_modes = false
-}
-
-test "whatever its folders' modes, a file is logged or its team is unseen" (steps: LockSteps) {
-  io.make_folders("share/hr/outer")
-  file_details.chmod("share/hr/outer", each(Mode.all).bits)
-  var watcher = start("share", "log", [])
-  for step in steps + [:make_inner, :rest(true)] {
-    match step {
-      :lock_outer(mode) => as_owner(() => file_details.chmod("share/hr/outer", mode.bits))
-      :lock_inner(mode) => as_owner(() => file_details.chmod("share/hr/outer/inner", mode.bits))
-      :make_inner => as_owner(() => io.make_folders("share/hr/outer/inner"))
-      :rest(ends_batch) => {
-        watcher.catch_up()
-        if ends_batch { watcher.end_batch() }
-      }
-    }
-  }
-
-  as_owner(() => save("hr/outer/inner/a", 3))
-  watcher.catch_up()
-  watcher.end_batch()
-  last = batches().last() else panic("a batch has just ended")
-  expect work_seen().files == 1 or last.unseen.any(path => teams.of(path) == "hr")
-}
-
-table Spot   | path: Str {
-  team       | "share/tax"
-  ours       | "share/hr/a"
-  in_ours    | "share/hr/a/b"
-  theirs     | "share/finance/a"
-  outside    | "outside"
-  in_outside | "outside/b"
-}
-
-fn Spot.full_path(self) -> Path { in_share(".", @path) }
-
-type FolderStep =
-  | make(Spot, Mode)
-  | lock(Spot, Mode)
-  | remove(Spot)
-  | rename(Spot, Spot)
-  | swap(Spot, Spot)
-  | rest(Bool)
-
-type FolderSteps = List<FolderStep> where it.size <= 12
-
-fn take_folder_step(step: FolderStep) {
-  match step {
-    :make(spot, mode) => file_details.make_folder(spot.full_path(), mode.bits)
-    :lock(spot, mode) => file_details.chmod(spot.full_path(), mode.bits)
-    :remove(spot) => io.remove_tree(spot.full_path())
-    :rename(from, to) => io.rename(from.full_path(), to.full_path())
-    :swap(one, other) => _ = io.swap(one.full_path(), other.full_path())
-    :rest(_) => {}
-  }
-}
-
-test "however folders come and go, a save in any of them is logged or its team is unseen" (
-  modes: [Mode; 2],
-  steps: FolderSteps,
-) {
-  for spot in [Spot.team, :ours, :theirs, :outside] { io.make_folders(spot.full_path()) }
-  file_details.chmod("share/finance/a", modes[0].bits)
-  file_details.chmod("outside", modes[1].bits)
-  var watcher = start("share", "log", [])
-  for step in steps + [:rest(true)] {
-    as_owner(() => take_folder_step(step))
-    if step is :rest(ends_batch) {
-      watcher.catch_up()
-      if ends_batch { watcher.end_batch() }
-    }
-  }
-
-  var saved = List<Text>()
-  as_owner(
-    () => for entry in io.walk("share", _ => true) {
-      if entry.stat.kind == :folder { saved.push("{entry.name}/new") }
-    }
-  )
-
-  for path in saved { as_owner(() => save(path, 3)) }
-  watcher.catch_up()
-  watcher.end_batch()
-  last = batches().last() else panic("a batch has just ended")
-  expect saved.size >= 2 and entries().all(entry => entry is :watched(_))
-  for path in saved {
-    expect last.changes.has(Change { path, size: 3 })
-      or last.unseen.any(hidden => teams.of(hidden) == teams.of(path))
-  }
-}
-
-test "a folder that was made in a locked one stays unseen until the watch tries it again" {
-  io.make_folders("share/hr/outer")
-  var watcher = start("share", "log", [])
-  io.make_folders("share/hr/outer/inner")
-  for mode in [0, 0o700, 0o700] {
-    file_details.chmod("share/hr/outer", mode)
-    watcher.catch_up()
-    watcher.end_batch()
-  }
-
-  if each(true, false) {
-    file_details.chmod("share/hr/outer/inner", 0o750)
-  } else {
-    Watch.emit(-1, :events_lost, false, 0, [])
-  }
-
-  tasks.cancel_when(
-    () => watcher.record(),
-    () => {
-      pause(1m)
-      save("hr/outer/inner/a", 3) catch _ { panic("the folder is open") }
-    },
-  )
-
-  expect batches().map(batch => batch.unseen.size) == [1, 1, 1, 1, 0] and work_seen().files == 1
-}
-
 test "a file that can't be measured is unseen, and isn't taken for removed" {
   watch_while(() => {
     save("hr/a", 3)
@@ -389,19 +190,6 @@ test "a file whose folder has given way to a link is gone, wherever the link lea
   expect work_seen().files == 1 and batches()[0].unseen.is_empty()
 }
 
-test "a folder that's locked after it was watched still reports its changes" {
-  io.make_folders("share/hr/private")
-  watch_while(() => {
-    file_details.chmod("share/hr/private", 0)
-
-    // `Watch.after` can't look into a locked folder, so this names its watch, which is the third.
-    Watch.emit(3, :written, false, 0, "a")
-    pause(2s)
-  })
-
-  expect batches()[0].unseen == ["hr/private/a"]
-}
-
 fn mount_remote(place: Str) {
   Fs.files["/proc/self/mounts"] = concat(["pc:/x {place} nfs rw 0 0"])
 }
@@ -419,7 +207,7 @@ test "a mount is a loss, and if it's remote, its folder is unseen from then on" 
   })
 
   expect entries().has(:lost(Loss { cause: :remounted }))
-  expect batches().map(batch => batch.unseen.join(" ")) == ["", "hr/scans", "hr/scans"]
+  expect unseen_by_batch() == ["", "hr/scans", "hr/scans"]
 }
 
 fn mount_local(place: Str) {
@@ -667,45 +455,6 @@ test "a team that comes or goes partway through an hour is only seen in its whol
   })
 
   expect statuses() == [:unwatched, :unwatched, :unwatched, :seen, :unwatched]
-}
-
-test "a folder that was locked while events were lost is found" {
-  watch_while(() => {
-    Fs.files["share/hr/private/a"] = [1]  // No event says so.
-    Fs.denied = ["share/hr/private"]
-    Watch.emit(-1, :events_lost, false, 0, [])
-    pause(2m)
-  })
-
-  expect batches().map(batch => batch.unseen.join(" "))
-    == ["hr/private", "hr/private", "hr/private"]
-}
-
-test "each team has one unseen path until its locked folders go, and an excluded folder has none" {
-  for path in ["hr/x", "hr/y", "finance/x", "lost+found"] {
-    io.make_folders(in_share("share", path))
-    file_details.chmod(in_share("share", path), 0)
-  }
-
-  watch_while(excluded: ["lost+found"], () => {
-    io.remove("share/finance/x")
-    pause(1m)
-  })
-
-  unseen_teams = batches().map(batch => batch.unseen.map(path => copy teams.of(path)).sorted())
-  expect unseen_teams.map(names => names.join(" ")) == ["finance hr", "hr"]
-}
-
-test "a folder that's too deep to watch stays unseen, though it can be read" {
-  deep = "hr" + "/{"d".repeat(200)}".repeat(16)
-  arrives_later = each(false, true)
-  if not arrives_later { io.make_folders(in_share("share", deep)) }
-  watch_while(() => {
-    io.make_folders(in_share("share", deep))
-    pause(2m)
-  })
-
-  expect batches().map(batch => batch.unseen.join(" ")) == [deep, deep, deep]
 }
 
 test "an event that's still on its way when the watcher is stopped is logged" {
