@@ -1,7 +1,6 @@
 import file_details
 import sim
 import unix
-import ./coverage
 import ./leftover { Work }
 
 with watcher
@@ -102,38 +101,6 @@ test "a write through a memory map counts when the file is closed, though its da
   expect work_seen() == Work { files: 1, bytes: 9 }
 }
 
-test "batches follow on without a gap, and each hour's first one names the teams" {
-  watch_while(() => pause(2h))
-  all = batches()
-  for i in 1..all.size {
-    expect all[i].from == all[i - 1].to
-    expect (all[i].teams == ["finance", "hr"]) == (all[i].from == all[i].from.round_down(1h))
-  }
-
-  expect all[all.size - 1].to - all[0].from >= 2h
-}
-
-test "an overflow is logged, and watching goes on" {
-  watch_while(() => {
-    pause(5m)
-    Watch.emit(-1, :events_lost, false, 0, [])
-    pause(1s)
-    save("hr/a", 3)
-  })
-
-  expect entries().has(:lost(Loss { cause: :overflow })) and work_seen().files == 1
-}
-
-test "running out of watches is a loss" {
-  watch_while(() => {
-    Fs.max_watches = 3
-    io.make_folders("share/hr/new")
-    pause(5m)
-  })
-
-  expect entries().has(:lost(Loss { cause: :watch_failed }))
-}
-
 test "the watcher stops if the share goes, or if it can't keep its log" {
   expect watch_while(() => {
     io.remove_tree("share")
@@ -184,53 +151,13 @@ test "a file whose folder has given way to a link is gone, wherever the link lea
   expect work_seen().files == 1 and batches()[0].unseen.is_empty()
 }
 
-fn mount_remote(place: Str) {
+// Each of these replaces the whole table of mounts.
+pub fn mount_remote(place: Str) {
   Fs.files["/proc/self/mounts"] = concat(["pc:/x {place} nfs rw 0 0"])
 }
 
-test "a share on another machine is refused" {
-  mount_remote("/here")
-  expect watch_while(() => pause(1s)) fails Problem.share_remote
-}
-
-test "a mount is a loss, and if it's remote, its folder is unseen from then on" {
-  watch_while(() => {
-    pause(1m)
-    mount_remote("/here/share/hr/scans")
-    pause(1m)
-  })
-
-  expect entries().has(:lost(Loss { cause: :remounted }))
-  expect unseen_by_batch() == ["", "hr/scans", "hr/scans"]
-}
-
-fn mount_local(place: Str) {
+pub fn mount_local(place: Str) {
   Fs.files["/proc/self/mounts"] = concat(["/dev/sdb1 {place} ext4 rw 0 0"])
-}
-
-test "a local disk is watched from when it's mounted" {
-  watch_while(() => {
-    pause(5m)
-    Fs.files["share/hr/disk/old"] = [1]  // No event says so.
-    mount_local("/here/share/hr/disk")
-    pause(2m)
-    save("hr/disk/a", 3)
-    pause(2m)
-  })
-
-  expect entries().count(entry => entry == :lost(Loss { cause: :remounted })) == 1
-  expect work_seen() == Work { files: 1, bytes: 3 }
-  expect batches().all(batch => batch.unseen.is_empty())
-}
-
-test "a snapshot that's mounted in an excluded folder isn't a loss" {
-  io.make_folders("share/.snapshots/noon")
-  watch_while(excluded: [".snapshots"], () => {
-    mount_local("/here/share/.snapshots/noon")
-    pause(2m)
-  })
-
-  expect entries().all(entry => entry is :watched(_))
 }
 
 test "whatever happens in an excluded folder, and whatever its name, the log shows no sign" {
@@ -261,86 +188,10 @@ test "whatever happens in an excluded folder, and whatever its name, the log sho
   })
 }
 
-test "a disk that's unmounted and put back is a loss, though the table of mounts is the same" {
-  io.make_folders("share/hr/disk")
-  mount_local("/here/share/hr/disk")
-  is_put_back = each(false, true)
-  watch_while(() => {
-    pause(5m)
-    if is_put_back {
-      // As with an unmount, this ends the folder's watches.
-      io.remove("share/hr/disk")
-      io.make_folders("share/hr/disk")
-    }
-
-    pause(2m)
-  })
-
-  expect entries().has(:lost(Loss { cause: :remounted })) == is_put_back
-}
-
-test "a mount at a place that isn't a plain path is still a loss" {
-  watch_while(() => {
-    mount_local("/here/share//")
-    pause(1m)
-  })
-
-  expect entries().has(:lost(Loss { cause: :remounted }))
-}
-
-test "the watcher stops if the share's path comes to lead somewhere else" {
-  io.rename("share", "first")
-  io.make_folders("second/hr")
-  file_details.make_symlink("first", "share")
-  expect watch_while(() => {
-    pause(70s)
-    io.remove("share")
-    file_details.make_symlink("second", "share")
-    save("hr/a", 3)
-    pause(5m)
-  }) fails Problem.share_gone
-
-  expect batches().size == 1
-}
-
 test "a link at the top of the share isn't a team, and the watcher says so" {
   file_details.make_symlink("hr", "share/people")
   watch_while(() => pause(1s))
   expect batches()[0].teams == ["finance", "hr"] and Log.lines[0].contains("people")
-}
-
-// Someone saves a new file every ten minutes. The watcher starts just after an hour begins.
-fn watch_four_hours(disk_fails_after: Duration = forever) {
-  watch_while(
-    () => for i in 0..24 {
-      if 10m * i == disk_fails_after { Fs.write_errors_one_in = 1 }
-      Fs.files["share/hr/{i}"] = [1]
-      Watch.after(0s, :written, "share/hr/{i}")
-      pause(10m)
-    }
-  )
-}
-
-fn files_in_seen_hours() -> List<Size> {
-  journal.logged_hours("log").filter_map(hour => {
-    logged = journal.read("log", hour)
-    if coverage.status(logged, hour, "hr") is not :seen { return none }
-    changes = logged.flat_map(entry => if entry is :watched(batch) { batch.changes } else { [] })
-    leftover.work_after(changes).files
-  })
-}
-
-test "after a power cut, an hour that counts as seen has all its files" {
-  Fs.garbles_torn_writes = true
-  watch_four_hours()
-  expect files_in_seen_hours() == [6, 6, 6]
-  Disk.restart(each(0..10))
-  expect files_in_seen_hours().all(files => files == 6)
-}
-
-test "the hour in which the disk fails isn't seen" {
-  expect watch_four_hours(disk_fails_after: 170m) fails io.Error { .. }
-  expect files_in_seen_hours() == [6]
 }
 
 test "the share is left as it was" {
@@ -353,91 +204,6 @@ test "the share is left as it was" {
 
   Fs.files.retain((path, _) => path == "log/lock" or not path.starts_with("log/"))
   expect Fs.files == before
-}
-
-// How the log has each of hr's hours.
-fn statuses() -> List<coverage.Status> {
-  journal.logged_hours("log").map(hour => coverage.status(journal.read("log", hour), hour, "hr"))
-}
-
-test "a loss at the turn of the hour spoils the hour before too, and a later one doesn't" {
-  cause = each(Cause.overflow, :watch_failed, :remounted)
-  is_at_the_turn = each(true, false)
-  watch_while(() => {
-    pause(if is_at_the_turn { 2h } else { 2h + 3m })
-    match cause {
-      :overflow => Watch.emit(-1, :events_lost, false, 0, [])
-      :remounted => mount_remote("/here/share/finance/scans")
-      else => Watch.read.answer_next(:failed(:busy))
-    }
-
-    pause(2h)
-  })
-
-  lost: coverage.Status = :missed(:everyones(cause))
-  expect statuses()
-    == [:unwatched, if is_at_the_turn { lost } else { :seen }, lost, :seen, :unwatched]
-}
-
-test "an hour in which the clock jumps ahead isn't seen, and nor are those that it skips" {
-  Clock.jump_after(90m, 2h)
-  watch_while(() => pause(3h))
-  logged = journal.logged_hours("log")
-  expect logged.map(hour => hour - logged[0]) == [0, 1, 3, 4, 5]
-  expect statuses() == [:unwatched, :unwatched, :unwatched, :seen, :unwatched]
-}
-
-test "a loss that comes to light after a long wait spoils every hour of the wait" {
-  cause = each(Cause.overflow, :watch_failed, :remounted)
-  Clock.jump_after(90m + 10s, 2h)
-  watch_while(() => {
-    pause(90m + 20s)
-    match cause {
-      :overflow => Watch.emit(-1, :events_lost, false, 0, [])
-      :remounted => mount_remote("/here/share/finance/scans")
-      else => {
-        Fs.max_watches = 1
-        io.make_folders("share/hr/new")
-      }
-    }
-
-    pause(1m)
-  })
-
-  lost: coverage.Status = :missed(:everyones(cause))
-  if cause is :watch_failed {
-    // The long wait ends with the new folder's event, and it's the next one that fails.
-    expect statuses() == [:unwatched, :unwatched, lost]
-  } else {
-    expect statuses() == [:unwatched, lost, lost, lost]
-  }
-}
-
-test "if the clock is set back, the batches follow it, and no file is lost" {
-  Clock.jump_after(90s, -30m)
-  watch_while(() => {
-    pause(2m)
-    save("hr/a", 3)
-    pause(2m)
-  })
-
-  [found] = batches().filter(batch => batch.changes.has(Change { path: "hr/a", size: 3 })) else {
-    panic("the file is in one batch")
-  }
-
-  expect Clock.now() - 3m < found.to < Clock.now()
-}
-
-test "a team that comes or goes partway through an hour is only seen in its whole hours" {
-  watch_while(() => {
-    pause(90m)
-    io.rename("share/hr", "share/people")
-    pause(1h)
-    io.rename("share/people", "share/hr")
-    pause(2h)
-  })
-
-  expect statuses() == [:unwatched, :unwatched, :unwatched, :seen, :unwatched]
 }
 
 test "an event that's still on its way when the watcher is stopped is logged" {
