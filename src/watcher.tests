@@ -1,5 +1,6 @@
+// The helpers for all of the watcher's tests, and the tests of which files it logs. The other
+// subjects each have a watcher_*.tests.
 import file_details
-import sim
 import unix
 import ./leftover { Work }
 
@@ -61,6 +62,17 @@ pub fn work_seen() -> Work {
 
 pub fn unseen_by_batch() -> List<Text> { batches().map(batch => batch.unseen.join(" ")) }
 
+// Each of these replaces the whole table of mounts.
+pub fn mount_remote(place: Str) {
+  Fs.files["/proc/self/mounts"] = concat(["pc:/x {place} nfs rw 0 0"])
+}
+
+pub fn mount_local(place: Str) {
+  Fs.files["/proc/self/mounts"] = concat(["/dev/sdb1 {place} ext4 rw 0 0"])
+}
+
+// What counts as a change
+
 test "fifty saves, each by way of a temporary file, leave one file at its last size" {
   watch_while(
     () => for i in 0..50 {
@@ -101,15 +113,9 @@ test "a write through a memory map counts when the file is closed, though its da
   expect work_seen() == Work { files: 1, bytes: 9 }
 }
 
-test "the watcher stops if the share goes, or if it can't keep its log" {
-  expect watch_while(() => {
-    io.remove_tree("share")
-    pause(5m)
-  }) fails Problem.share_gone
-
-  io.make_folders("share/hr")
-  Fs.free_bytes = 0
-  expect watch_while(() => pause(5m)) fails io.Error { reason: :full, .. }
+test "a link counts as itself, and not as what it leads to" {
+  watch_while(() => file_details.make_symlink("old", "share/hr/link"))
+  expect work_seen() == Work { files: 1, bytes: 3 }
 }
 
 test "a file that can't be measured is unseen, and isn't taken for removed" {
@@ -151,13 +157,35 @@ test "a file whose folder has given way to a link is gone, wherever the link lea
   expect work_seen().files == 1 and batches()[0].unseen.is_empty()
 }
 
-// Each of these replaces the whole table of mounts.
-pub fn mount_remote(place: Str) {
-  Fs.files["/proc/self/mounts"] = concat(["pc:/x {place} nfs rw 0 0"])
+test "a file counts at the size it has after a folder is removed and made again in one minute" {
+  io.make_folders("share/hr/x")
+  watch_while(() => {
+    io.remove_tree("share/hr/x")
+    io.make_folders("share/hr/x")
+    save("hr/x/a", 3)
+  })
+
+  expect work_seen() == Work { files: 1, bytes: 3 }
 }
 
-pub fn mount_local(place: Str) {
-  Fs.files["/proc/self/mounts"] = concat(["/dev/sdb1 {place} ext4 rw 0 0"])
+// The share as a whole
+
+test "the share is left as it was" {
+  before = copy Fs.files
+  watch_while(() => {
+    Watch.after(0s, :written, "share/hr/old")
+    Watch.emit(-1, :events_lost, false, 0, [])
+    pause(2m)
+  })
+
+  Fs.files.retain((path, _) => path == "log/lock" or not path.starts_with("log/"))
+  expect Fs.files == before
+}
+
+test "a link at the top of the share isn't a team, and the watcher says so" {
+  file_details.make_symlink("hr", "share/people")
+  watch_while(() => pause(1s))
+  expect batches()[0].teams == ["finance", "hr"] and Log.lines[0].contains("people")
 }
 
 test "whatever happens in an excluded folder, and whatever its name, the log shows no sign" {
@@ -188,33 +216,18 @@ test "whatever happens in an excluded folder, and whatever its name, the log sho
   })
 }
 
-test "a link at the top of the share isn't a team, and the watcher says so" {
-  file_details.make_symlink("hr", "share/people")
-  watch_while(() => pause(1s))
-  expect batches()[0].teams == ["finance", "hr"] and Log.lines[0].contains("people")
+test "the watcher stops if the share goes, or if it can't keep its log" {
+  expect watch_while(() => {
+    io.remove_tree("share")
+    pause(5m)
+  }) fails Problem.share_gone
+
+  io.make_folders("share/hr")
+  Fs.free_bytes = 0
+  expect watch_while(() => pause(5m)) fails io.Error { reason: :full, .. }
 }
 
-test "the share is left as it was" {
-  before = copy Fs.files
-  watch_while(() => {
-    Watch.after(0s, :written, "share/hr/old")
-    Watch.emit(-1, :events_lost, false, 0, [])
-    pause(2m)
-  })
-
-  Fs.files.retain((path, _) => path == "log/lock" or not path.starts_with("log/"))
-  expect Fs.files == before
-}
-
-test "an event that's still on its way when the watcher is stopped is logged" {
-  watch_while(() => Watch.after(100ms, :written, "share/hr/old"))
-  expect work_seen() == Work { files: 1, bytes: 9 }
-}
-
-test "a link counts as itself, and not as what it leads to" {
-  watch_while(() => file_details.make_symlink("old", "share/hr/link"))
-  expect work_seen() == Work { files: 1, bytes: 3 }
-}
+// The log against the disk, after generated work
 
 // Any of these can be a file, a folder or a link.
 table Place | path: Str {
@@ -276,87 +289,4 @@ test "whatever people do, the log leaves just the new files on the disk to copy"
 
   expect logged.sorted() == on_disk.sorted()
   expect entries().all(entry => entry is :watched(batch) and batch.unseen.is_empty())
-}
-
-test "a file counts at the size it has after a folder is removed and made again in one minute" {
-  io.make_folders("share/hr/x")
-  watch_while(() => {
-    io.remove_tree("share/hr/x")
-    io.make_folders("share/hr/x")
-    save("hr/x/a", 3)
-  })
-
-  expect work_seen() == Work { files: 1, bytes: 3 }
-}
-
-test "a rush of files ends a batch early, and leaves no gap" {
-  watch_while(() => {
-    for n in 0..2000 { Watch.after(0s, :removed, "share/hr/{n}") }
-    pause(5s)
-    save("hr/a", 3)
-  })
-
-  [rush, rest] = batches() else panic("there are two batches")
-  expect rush.changes.size == 2000 and rush.to == rest.from and rush.to - rush.from < 5s
-  expect work_seen() == Work { files: 1, bytes: 3 }
-}
-
-// The paths that the log has for the minute that `moment` is in.
-fn logged_in_minute(moment: Moment) -> Set<Text> {
-  in_minute = batches().filter(batch => batch.from.round_down(1m) == moment.round_down(1m))
-  Set.of(in_minute.flat_map(batch => batch.changes.map(change => change.path)))
-}
-
-// Queues an event for each path. The kernel hands those over a buffer at a time, unlike the fake.
-fn queue_events(paths: [Text]) {
-  for buffer in paths.chunks(500) {
-    events = buffer.map(path => unix.Change { id: 1, kind: :removed, name: path.bytes })
-    Watch.read.answer_next(:ok(events))
-  }
-}
-
-test "files changed just before the turn of a minute are all in it, though the watcher lagged" {
-  began = Clock.now()
-  watch_lagging(() => {
-    pause(55s)
-    queue_events(List.filled_by(1200, n => "hr/{n}"))
-    pause(10s)
-  })
-
-  expect logged_in_minute(began).size == 1200
-}
-
-type Second = Int where 0 <= it < 85
-
-type Bursts = List<(Second, u8)> where it.size <= 4
-
-test "however it lags, the watcher logs each change in the minute it was made" (bursts: Bursts) {
-  sim.set_max_delay(0ms)  // The scripted reads have to come as fast as the kernel's.
-  began = Clock.now()
-  var made = List<(Text, Moment)>()
-  for (second, size) in bursts.sorted() {
-    for _ in 0..Int(size) * 3 { made.push(("hr/{made.size}", began + 1s * second)) }
-  }
-
-  watch_lagging(() => {
-    pause((made.last()?.1 else began) - began + 1s)
-    queue_events(made.map(((path, _)) => path))
-  })
-
-  for minute in [began, began + 1m] {
-    logged = logged_in_minute(minute)
-    expect made.all(((path, when)) => logged.has(path) or not (minute <= when < minute + 1m))
-  }
-}
-
-test "a watcher that keeps up logs a change in no other minute" {
-  began = Clock.now()
-  watch_while(() => {
-    Watch.after(58s, :removed, "share/hr/a")
-    Watch.after(60s, :removed, "share/hr/b")
-    pause(2m)
-  })
-
-  expect logged_in_minute(began).keys() == ["hr/a"]
-  expect logged_in_minute(began + 1m).keys() == ["hr/b"]
 }
