@@ -139,6 +139,22 @@ fn with_log(log: Sample, scene: fn(), time_zone: Str = "UTC0") {
   })
 }
 
+// Runs one command on such a machine, once these files have been written.
+fn run_on(
+  log: Sample,
+  command: Str,
+  files: [(Str, Str)] = [],
+  time_zone: Str = "UTC0",
+) -> CommandResult {
+  var result = CommandResult {}
+  with_log(log, time_zone: time_zone, () => {
+    for (name, contents) in files { write_file(name, contents) }
+    result = run_command("{command.trim()} --log log")
+  })
+
+  result
+}
+
 fn two_weeks() -> Sample {
   samples.idle(["hr", "tax"], "2027-02-05 00:00", "2027-02-16 00:00")
 }
@@ -355,13 +371,7 @@ fn three_saturdays() -> Sample {
 const past_and_to_come = "2026-12-19 21:00 1h\n2037-02-07 21:00 1h\n"
 
 fn plan_saturdays(options: Str, outages: Str = past_and_to_come) -> CommandResult {
-  var result = CommandResult {}
-  with_log(three_saturdays(), () => {
-    write_file("windows", outages)
-    result = run_command("plan --log log --windows windows {options}")
-  })
-
-  result
+  run_on(three_saturdays(), "plan --windows windows {options}", [("windows", outages)])
 }
 
 test "--per-file can make a week of small files the worst, though it has a gap" with scenarios {
@@ -445,15 +455,8 @@ fn plan_around(
   outages: Str = two_saturdays,
   options: Str = "",
 ) -> CommandResult {
-  var result = CommandResult {}
-  with_log(log, () => {
-    write_file("windows", outages)
-    write_file("agreed", lines)
-    terms = "--speed 1MB/s --lead 1h --weeks 1 --trade-days 1 --agreed agreed {options}"
-    result = run_command("plan --log log --windows windows {terms}".trim())
-  })
-
-  result
+  terms = "--speed 1MB/s --lead 1h --weeks 1 --trade-days 1 --agreed agreed {options}"
+  run_on(log, "plan --windows windows {terms}", [("windows", outages), ("agreed", lines)])
 }
 
 test "an avoid binds the team's group, but not a window that ends as it begins" with scenarios {
@@ -777,8 +780,7 @@ fn working_week() -> Sample {
 
 // What `week --quiet` prints, when it succeeds.
 fn list_quiet(log: Sample, options: Str, time_zone: Str = "UTC0") -> Text {
-  var result = CommandResult {}
-  with_log(log, () => { result = run_command("week --log log --quiet {options}") }, time_zone)
+  result = run_on(log, "week --quiet {options}", time_zone: time_zone)
   expect result.exit_code == 0 and result.stderr == ""
   result.stdout
 }
@@ -881,13 +883,8 @@ test "--quiet goes by the local clock, and leaves out every unknown hour" with s
 }
 
 fn plan_in_london(log: Sample, outage: Str, options: Str = "") -> CommandResult {
-  var result = CommandResult {}
-  with_log(log, time_zone: samples.london, () => {
-    write_file("windows", outage)
-    result = run_command("plan --log log --windows windows --speed 40MB/s {options}".trim())
-  })
-
-  result
+  command = "plan --windows windows --speed 40MB/s {options}"
+  run_on(log, command, [("windows", outage)], samples.london)
 }
 
 fn december() -> Sample {
