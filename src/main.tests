@@ -4,7 +4,7 @@ import server/scenarios {
 }
 import ./samples { Sample }
 
-fn with_office(scene: fn()) {
+pub fn with_office(scene: fn()) {
   scenarios.run(
     main,
     autostart: false,
@@ -13,103 +13,11 @@ fn with_office(scene: fn()) {
   )
 }
 
-// A single long wait would move the clock in jumps, which the watcher takes for stalls.
-fn wait_minutes(count: Int) {
-  for _ in 0..count { wait(1m) }
-}
-
-test "only one watcher may use a log, and SIGTERM stops it cleanly" with scenarios {
-  with_office(() => {
-    first = start_command("watch share --log log")
-    wait(1s)
-    expect run_command("watch share --log log")
-      == CommandResult { exit_code: 1, stderr: "moving-hour: another watcher is using log\n" }
-    first.signal(:term)
-    expect first.wait_for_exit(1m) == 0
-  })
-}
-
-test "the share has to exist, and can't hold the log" with scenarios {
-  with_office(() => {
-    expect run_command("watch nowhere --log log").exit_code == 1
-    expect run_command("watch share --log share/hr/log").exit_code == 2
-  })
-}
-
-test "a log that's in the share by another name is refused, and nothing is made" with scenarios {
-  log = each("share", "share/log", "share/hr/log", "./share/hr/../tax/log")
-  with_office(() => {
-    result = run_command("watch share --log {log}")
-    expect result.exit_code == 2 and result.stdout == ""
-    expect result.stderr.contains("inside the share")
-    expect read_file("{log}/lock") is none
-  })
-}
-
-test "an excluded folder isn't a team, and nothing in it is logged" with scenarios {
-  with_office(() => {
-    expect run_command("watch share --log log --exclude hr/tax").exit_code == 2
-
-    watcher = start_command("watch share --log log --exclude tax")
-    wait(1s)
-    write_file("share/tax/returns", "1")
-    write_file("share/hr/tax/codes", "12")
-    wait_minutes(2)
-    watcher.signal(:term)
-    logged = read_file("log/2027-03-01T09Z.jsonl") else panic("there's a log")
-    expect logged.contains(`"teams":["hr"]`) and logged.contains("hr/tax/codes")
-    expect not logged.contains("returns")
-  })
-}
-
-test "an hour in which the watcher died is unknown, and the next is seen again" with scenarios {
-  with_office(() => {
-    first = start_command("watch share --log log")
-    wait_minutes(90)
-    if each(false, true) { power_loss() } else { first.signal(:kill) }
-
-    _second = start_command("watch share --log log")
-    wait_minutes(45)
-    write_file("share/hr/rota", "12345")
-    wait_minutes(47)
-
-    report = run_command("hours --log log").stdout
-    expect report.contains("10:00 UTC  hr: unknown") and report.contains("10:00 UTC  tax: unknown")
-    expect report.contains("11:00 UTC  hr: 1 file, 5 B\n") and not report.contains("11:00 UTC  tax")
-    expect run_command("week --log log").stdout.contains("Mon  {"??".repeat(11)}░░??")
-  })
-}
-
 test "a report needs a log" with scenarios {
   with_office(() => {
     expect run_command("hours --log share")
       == CommandResult { exit_code: 1, stderr: "moving-hour: the log has no teams yet\n" }
     expect run_command("hours --log nowhere").exit_code == 1
-  })
-}
-
-test "a plan comes from what the watcher saw at that time of the week" with scenarios {
-  with_office(() => {
-    // The scene begins on Monday 1 March, just after 09:00.
-    watcher = start_command("watch share --log log")
-    wait_minutes(70)
-    for size in 1..=50 { write_file("share/hr/rota", "x".repeat(size * 12)) }
-    write_file("share/tax/returns", "x".repeat(3001))
-    wait_minutes(115)
-    watcher.signal(:term)
-
-    write_file("windows", "2027-02-01 11:00 1h\n2027-03-08 11:00 1h\n2027-03-09 11:00 1h\n")
-    command = "plan --log log --windows windows --lead 1h"
-    slow = run_command("{command} --weeks 1 --speed 1")
-    expect slow.exit_code == 3
-    expect slow.stderr == "moving-hour: skipping Mon 2027-02-01 11:00 UTC, which has passed\n"
-    expect slow.stdout.contains("Mon 2027-03-08 11:00 UTC, for 1h: 10m of copying\n")
-    expect slow.stdout.contains("tax\n  Mon 2027-03-08 11:00 UTC: needs 50m 1s, which is 1s more")
-    expect slow.stdout.contains("Tue 2027-03-09 11:00 UTC, for 1h: not used\n  Unknown for every")
-
-    expect run_command("{command} --weeks 1 --speed 2").exit_code == 0
-    expect run_command("{command} --weeks 1 --speed 2 --per-file 15m").exit_code == 3
-    expect run_command("{command} --speed 1GB/s").stdout.starts_with("Scheduled 0 of 2 teams")
   })
 }
 
@@ -131,7 +39,7 @@ test "a plan that's asked for wrongly is refused" with scenarios {
 }
 
 // Runs `scene` on a machine that has this log, and one window of an hour, on Monday 8 March.
-fn with_log(log: Sample, scene: fn(), time_zone: Str = "UTC0") {
+pub fn with_log(log: Sample, scene: fn(), time_zone: Str = "UTC0") {
   scenarios.run(main, autostart: false, settings: ["TZ={time_zone}"], () => {
     add_to_log(log)
     write_file("windows", "2027-03-08 11:00 1h\n")
@@ -140,7 +48,7 @@ fn with_log(log: Sample, scene: fn(), time_zone: Str = "UTC0") {
 }
 
 // Runs one command on such a machine, once these files have been written.
-fn run_on(
+pub fn run_on(
   log: Sample,
   command: Str,
   files: [(Str, Str)] = [],
@@ -155,12 +63,12 @@ fn run_on(
   result
 }
 
-fn two_weeks() -> Sample {
+pub fn two_weeks() -> Sample {
   samples.idle(["hr", "tax"], "2027-02-05 00:00", "2027-02-16 00:00")
 }
 
 // Copies a byte a second.
-fn run_plan(options: Str = "") -> CommandResult {
+pub fn run_plan(options: Str = "") -> CommandResult {
   run_command("plan --log log --windows windows --speed 1 {options}".trim())
 }
 
@@ -207,7 +115,7 @@ test "every report leaves out the days before --since, by the local clock" with 
   })
 }
 
-fn add_to_log(more: Sample) {
+pub fn add_to_log(more: Sample) {
   for (name, contents) in more.files() { write_file("log/{name}", contents) }
 }
 
@@ -250,27 +158,6 @@ test "windows are read, and days of trade are counted, by the local clock" with 
     expect report.contains("Mon 2027-03-08 11:00 JST, for 1h")
     expect report.contains("3 moves on 3 days, so they move together")
   }, "JST-9")
-}
-
-test "the watcher's last minute is logged, whichever signal stops it" with scenarios {
-  with_office(() => {
-    watcher = start_command("watch share --log log")
-    wait(1s)
-    write_file("share/hr/rota", "12345")
-    watcher.signal(each(:int, :term, :hup))
-    expect watcher.wait_for_exit(1m) == 0
-    expect run_command("hours --log log --files").stdout.contains("5 B  hr/rota\n")
-  })
-}
-
-test "a share on another machine is refused, with a code that says so" with scenarios {
-  with_office(() => {
-    write_file("/proc/self/mounts", "pc:/x / nfs rw 0 0\n")
-    expect run_command("watch share --log log") == CommandResult {
-      exit_code: 1,
-      stderr: "moving-hour: the share isn't on a known kind of local disk, so watch it where its disks are\n",
-    }
-  })
 }
 
 // Runs `scene` on a morning's log, which has a whole hour, and each kind of unknown one.
@@ -759,127 +646,6 @@ test "--keep-lines needs no agreed file, uses the local clock and exits as the p
     write_file("agreed", held.stdout)
     expect run_plan("--keep-lines --agreed agreed") == held
   })
-}
-
-// The team saves a file in each of those hours, on each of those days of December 2026.
-fn work(edit log: Sample, team: Str, days: [Int], from: Int, to: Int) {
-  for day in days {
-    for hour in from..to {
-      log.change("2026-12-{day.zero_pad(2)} {hour.zero_pad(2)}:00", "{team}/a", 1000)
-    }
-  }
-}
-
-fn working_week() -> Sample {
-  var log = samples.idle(["archive", "hr", "town clerk"], "2026-12-07 00:00", "2026-12-14 00:00")
-  work(edit log, "hr", [7, 8, 9, 10, 11], 8, 17)
-  work(edit log, "town clerk", [7, 8, 10], 9, 21)
-  work(edit log, "town clerk", [12], 9, 13)
-  log
-}
-
-// What `week --quiet` prints, when it succeeds.
-fn list_quiet(log: Sample, options: Str, time_zone: Str = "UTC0") -> Text {
-  result = run_on(log, "week --quiet {options}", time_zone: time_zone)
-  expect result.exit_code == 0 and result.stderr == ""
-  result.stdout
-}
-
-test "--quiet lists the stretches of all the teams at once, and then of each" with scenarios {
-  expect list_quiet(working_week(), "15h") == """
-    All teams
-      Wed 17:00 to Thu 08:00, 15 hours
-      Fri 17:00 to Sat 09:00, 16 hours
-      Sat 13:00 to Mon 08:00, 43 hours
-    archive
-      all week
-    hr
-      Mon 17:00 to Tue 08:00, 15 hours
-      Tue 17:00 to Wed 08:00, 15 hours
-      Wed 17:00 to Thu 08:00, 15 hours
-      Thu 17:00 to Fri 08:00, 15 hours
-      Fri 17:00 to Mon 08:00, 63 hours
-    town clerk
-      Tue 21:00 to Thu 09:00, 36 hours
-      Thu 21:00 to Sat 09:00, 36 hours
-      Sat 13:00 to Mon 09:00, 44 hours
-
-    """
-}
-
-test "--quiet needn't be whole hours, and may find no stretch" with scenarios {
-  expect list_quiet(working_week(), "43h30m") == """
-    All teams
-      none
-    archive
-      all week
-    hr
-      Fri 17:00 to Mon 08:00, 63 hours
-    town clerk
-      Sat 13:00 to Mon 09:00, 44 hours
-
-    """
-}
-
-test "a --quiet that's malformed or isn't more than zero is refused" with scenarios {
-  with_log(working_week(), () => {
-    for option in ["--quiet 0s", "--quiet=-4h", "--quiet soon", "--quiet=", "--quiet"] {
-      result = run_command("week --log log {option}")
-      expect result.exit_code == 2 and result.stdout == "" and result.stderr.contains("quiet")
-    }
-  })
-}
-
-test "--quiet counts the files that stay in any week, from --since on" with scenarios {
-  var log = samples.idle(["maps"], "2026-12-07 00:00", "2026-12-21 00:00")
-  work(edit log, "maps", [7, 14], 9, 10)
-  log.change("2026-12-09 23:00", "maps/b", 1000)
-  log.change("2026-12-18 12:00", "maps/c", 1000)
-  log.change("2026-12-19 10:00", "maps/b", none)
-  log.change("2026-12-20 10:00", "maps/t", 1000)
-  log.change("2026-12-20 10:00", "maps/t", none)
-
-  weekend = "  Fri 13:00 to Mon 09:00, 68 hours\n"
-  (options, weekdays) = each(
-    ("4h", "  Mon 10:00 to Wed 23:00, 61 hours\n  Thu 00:00 to Fri 12:00, 36 hours\n"),
-    ("4h --since 2026-12-14", "  Mon 10:00 to Fri 12:00, 98 hours\n"),
-  )
-  expect list_quiet(log, options) == "All teams\n{weekdays}{weekend}maps\n{weekdays}{weekend}"
-}
-
-test "a stretch may be one hour, and may end or begin as the week turns" with scenarios {
-  var log = samples.idle(["hr", "maps"], "2026-12-07 00:00", "2026-12-14 00:00")
-  work(edit log, "hr", [7, 8, 9, 10, 11, 12], 0, 24)
-  work(edit log, "hr", [13], 0, 23)
-  work(edit log, "maps", [7], 2, 24)
-  work(edit log, "maps", [8, 9, 10, 11, 12, 13], 0, 24)
-  expect list_quiet(log, "30m") == """
-    All teams
-      none
-    hr
-      Sun 23:00 to Mon 00:00, 1 hour
-    maps
-      Mon 00:00 to Mon 02:00, 2 hours
-
-    """
-}
-
-test "--quiet goes by the local clock, and leaves out every unknown hour" with scenarios {
-  var log = samples.idle(["hr", "tax"], "2026-12-07 00:00", "2026-12-09 00:00")
-  log.hide("2026-12-07 03:00", "tax/private")
-  log.leave_gap("2026-12-08 00:00")
-  expect list_quiet(log, "4h", "JST-9") == """
-    All teams
-      Mon 13:00 to Tue 09:00, 20 hours
-      Tue 10:00 to Wed 09:00, 23 hours
-    hr
-      Mon 09:00 to Tue 09:00, 24 hours
-      Tue 10:00 to Wed 09:00, 23 hours
-    tax
-      Mon 13:00 to Tue 09:00, 20 hours
-      Tue 10:00 to Wed 09:00, 23 hours
-
-    """
 }
 
 fn plan_in_london(log: Sample, outage: Str, options: Str = "") -> CommandResult {
