@@ -68,11 +68,27 @@ pub type Schedule {
 
 pub fn Schedule.is_booked(self, job: Int) -> Bool { @bookings.any(booking => booking.job == job) }
 
-fn Schedule.has_room(self, job: Job, window: Int) -> Bool {
+// Whether a job may use a window, and would fit there once that much time and that many teams had
+// been taken out of it.
+fn Schedule.has_room(
+  self,
+  job: Job,
+  window: Int,
+  freed_time: Micros = 0,
+  freed_teams: Size = 0,
+) -> Bool {
   job.cost_in(window) is some(cost)
     and @room.get(window) is some(left)
-    and cost.time <= left
-    and (if @limit is some(most) { @team_counts[window] + job.team_count <= most } else { true })
+    and cost.time - freed_time <= left
+    and (if @limit is some(most) {
+      @team_counts[window] - freed_teams + job.team_count <= most
+    } else {
+      true
+    })
+}
+
+spec fn Schedule.has_no_room(self, job: Job) -> Bool {
+  every window in 0..@capacities.size { not @has_room(job, window) }
 }
 
 // Whether a booking is for a window that the job may use, and for all the time it needs there.
@@ -83,145 +99,6 @@ pub spec fn is_honest(booking: Booking, jobs: [Job], window_count: Int) -> Bool 
     and booking.time == cost.time
     and booking.team_count == jobs[booking.job].team_count
     and booking.is_kept == (jobs[booking.job].kept_count > 0)
-}
-
-fn Schedule.try_to_book(edit self, jobs: [Job], slot: Slot, only_kept: Bool) {
-  job = jobs.get(slot.job) else return
-  if only_kept and job.kept_count == 0 { return }
-  if not @has_room(job, slot.window) or @is_booked(slot.job) { return }
-
-  time = (job.cost_in(slot.window) else panic("it has room there")).time
-  @room[slot.window] -= time
-  @team_counts[slot.window] += job.team_count
-  @bookings.push(Booking {
-    job: slot.job,
-    window: slot.window,
-    time,
-    team_count: job.team_count,
-    is_kept: job.kept_count > 0,
-  })
-}
-
-// Whether every kept job is either booked or has no room.
-spec fn Schedule.has_settled_kept(self, jobs: [Job]) -> Bool {
-  every job in 0..jobs.size {
-    every window in 0..@capacities.size {
-      jobs[job].kept_count == 0 or @is_booked(job) or not @has_room(jobs[job], window)
-    }
-  }
-}
-
-// Books the proposal, and then whatever else fits.
-fn Schedule.fill(edit self, jobs: [Job], proposal: [Slot], only_kept: Bool) {
-  claim @capacities == old @capacities and @limit == old @limit
-  claim every job in 0..jobs.size {
-    if (old self).is_booked(job) { @is_booked(job) }
-  }
-
-  claim every booking in @bookings {
-    (old @bookings).has(booking)
-      or (is_honest(booking, jobs, @capacities.size) and (booking.is_kept or not only_kept))
-  }
-
-  claim every job in 0..jobs.size {
-    every window in 0..@capacities.size {
-      (only_kept and jobs[job].kept_count == 0)
-        or @is_booked(job)
-        or not @has_room(jobs[job], window)
-    }
-  }
-
-  claim if (old self).has_settled_kept(jobs) { kept_of(@bookings) == kept_of(old @bookings) }
-
-  for slot in proposal {
-    invariant if (old self).has_settled_kept(jobs) {
-      @has_settled_kept(jobs) and kept_of(@bookings) == kept_of(old @bookings)
-    }
-
-    @try_to_book(jobs, slot, only_kept)
-  }
-
-  for job in 0..jobs.size {
-    invariant if (old self).has_settled_kept(jobs) {
-      @has_settled_kept(jobs) and kept_of(@bookings) == kept_of(old @bookings)
-    }
-
-    for window in 0..@capacities.size {
-      invariant if (old self).has_settled_kept(jobs) {
-        @has_settled_kept(jobs) and kept_of(@bookings) == kept_of(old @bookings)
-      }
-
-      @try_to_book(jobs, Slot { job, window }, only_kept)
-    }
-  }
-}
-
-// Whether a job would have room in a booking's window, if that booking went elsewhere.
-fn Schedule.has_room_without(self, job: Job, booking: Booking) -> Bool {
-  job.cost_in(booking.window) is some(cost)
-    and @room.get(booking.window) is some(left)
-    and cost.time - booking.time <= left
-    and (if @limit is some(most) {
-      @team_counts[booking.window] - booking.team_count + job.team_count <= most
-    } else {
-      true
-    })
-}
-
-// Whether a booking could go to that window, and so let a job in. A kept one has no other window.
-spec fn Schedule.lets_in(self, job: Job, booking: Booking, window: Int, jobs: [Job]) -> Bool {
-  not booking.is_kept
-    and window != booking.window
-    and @has_room_without(job, booking)
-    and jobs.get(booking.job) is some(other)
-    and @has_room(other, window)
-}
-
-spec fn Schedule.is_shut_to(self, job: Job, jobs: [Job]) -> Bool {
-  every booking in @bookings {
-    every window in 0..@capacities.size { not @lets_in(job, booking, window, jobs) }
-  }
-}
-
-// A booking, by its position, and another window for it.
-data Shift { booking: Size, window: Size }
-
-// The files and the time that it adds to move a booking's job, and put a newcomer in its place.
-fn added_cost(newcomer: Job, moved: Job, from: Int, to: Int) -> (Int, i128) {
-  (some(entering), some(before), some(after)) = (
-    newcomer.cost_in(from),
-    moved.cost_in(from),
-    moved.cost_in(to),
-  ) else {
-    panic("they may use those windows")
-  }
-
-  (
-    entering.interrupted + after.interrupted - before.interrupted,
-    entering.time + after.time - before.time,
-  )
-}
-
-// The way to let a job in that interrupts the least work, and then copies the least.
-fn Schedule.best_shift(self, job: Job, jobs: [Job]) -> Shift? {
-  claim (result is none) == @is_shut_to(job, jobs)
-  claim if result is some(shift) {
-    @bookings.get(shift.booking) is some(booking) and @lets_in(job, booking, shift.window, jobs)
-  }
-
-  var best: (Shift, (Int, i128))? = none
-  for at, booking in @bookings {
-    if booking.is_kept or not @has_room_without(job, booking) { continue }
-    for window in 0..@capacities.size {
-      if window == booking.window or not @has_room(jobs[booking.job], window) { continue }
-      cost = added_cost(job, jobs[booking.job], booking.window, window)
-      if best is none or (best is some((_, least)) and cost < least) {
-        best = (Shift { booking: at, window }, cost)
-      }
-    }
-  }
-
-  best?.0
 }
 
 spec fn Schedule.is_honest(self, jobs: [Job]) -> Bool {
@@ -239,9 +116,134 @@ spec fn Schedule.builds_on(self, earlier: Schedule, jobs: [Job]) -> Bool {
     }
 }
 
-// Whether a job has no room as things are, and would have none after any one move.
-spec fn Schedule.turns_away(self, job: Job, jobs: [Job]) -> Bool {
-  @is_shut_to(job, jobs) and every window in 0..@capacities.size { not @has_room(job, window) }
+fn Schedule.try_to_book(edit self, jobs: [Job], slot: Slot) {
+  job = jobs.get(slot.job) else return
+  if not @has_room(job, slot.window) or @is_booked(slot.job) { return }
+
+  time = (job.cost_in(slot.window) else panic("it has room there")).time
+  @room[slot.window] -= time
+  @team_counts[slot.window] += job.team_count
+  @bookings.push(Booking {
+    job: slot.job,
+    window: slot.window,
+    time,
+    team_count: job.team_count,
+    is_kept: job.kept_count > 0,
+  })
+}
+
+// Books a job in the first window that has room, unless it's booked. Returns false if none has.
+fn Schedule.book_first_fit(edit self, jobs: [Job], job: Size) -> Bool {
+  proved require job < jobs.size
+  claim @builds_on(old self, jobs)
+  claim identical(self, old self)
+    or (@bookings.last() is some(added)
+      and @bookings == old @bookings + [added]
+      and added.job == job
+      and is_honest(added, jobs, @capacities.size))
+  claim every other in 0..jobs.size {
+    if (old self).has_no_room(jobs[other]) { @has_no_room(jobs[other]) }
+  }
+
+  claim if result { @is_booked(job) } else { identical(self, old self) and @has_no_room(jobs[job]) }
+
+  for window in 0..@capacities.size {
+    if not @has_room(jobs[job], window) { continue }
+    @try_to_book(jobs, Slot { job, window })
+    return true
+  }
+
+  false
+}
+
+// Books the `waiting` jobs where the proposal puts them, and then wherever else they fit.
+fn Schedule.fill(edit self, jobs: [Job], waiting: Set<Size>, proposal: [Slot]) {
+  proved require every job in waiting { job < jobs.size }
+  claim @builds_on(old self, jobs)
+  claim every booking in @bookings {
+    (old @bookings).has(booking)
+      or (is_honest(booking, jobs, @capacities.size) and waiting.has(booking.job))
+  }
+
+  claim every job in waiting { @is_booked(job) or @has_no_room(jobs[job]) }
+  claim if (every job in waiting { jobs[job].kept_count == 0 }) {
+    kept_of(@bookings) == kept_of(old @bookings)
+  }
+
+  for slot in proposal {
+    invariant @builds_on(old self, jobs)
+
+    if waiting.has(slot.job) { @try_to_book(jobs, slot) }
+  }
+
+  for done, job in waiting.keys() {
+    invariant @builds_on(old self, jobs)
+    invariant every tried in waiting.keys()[..done] {
+      @is_booked(tried) or @has_no_room(jobs[tried])
+    }
+
+    _ = @book_first_fit(jobs, job)
+  }
+}
+
+// A shift sends a booking to another window, so that a job that's left out can have its place. The
+// booking is named by its position.
+data Shift { booking: Size, window: Size }
+
+// A kept booking has no other window.
+fn Schedule.could_replace(self, job: Job, booking: Booking) -> Bool {
+  not booking.is_kept and @has_room(job, booking.window, booking.time, booking.team_count)
+}
+
+spec fn Schedule.can_shift(self, job: Job, booking: Booking, window: Int, jobs: [Job]) -> Bool {
+  @could_replace(job, booking)
+    and window != booking.window
+    and jobs.get(booking.job) is some(other)
+    and @has_room(other, window)
+}
+
+spec fn Schedule.has_no_shift(self, job: Job, jobs: [Job]) -> Bool {
+  every booking in @bookings {
+    every window in 0..@capacities.size { not @can_shift(job, booking, window, jobs) }
+  }
+}
+
+// The files and the time that it adds to move a booking's job, and put a newcomer in its place.
+fn added_cost(newcomer: Job, moved: Job, from: Int, to: Int) -> (Int, i128) {
+  (some(entering), some(before), some(after)) = (
+    newcomer.cost_in(from),
+    moved.cost_in(from),
+    moved.cost_in(to),
+  ) else {
+    panic("they may use those windows")
+  }
+
+  (
+    entering.interrupted + after.interrupted - before.interrupted,
+    entering.time + after.time - before.time,
+  )
+}
+
+// The shift that interrupts the least work, and then copies the least.
+fn Schedule.best_shift(self, job: Job, jobs: [Job]) -> Shift? {
+  claim (result is none) == @has_no_shift(job, jobs)
+  claim if result is some(shift) {
+    @bookings.get(shift.booking) is some(booking) and @can_shift(job, booking, shift.window, jobs)
+  }
+
+  var best: (Shift, (Int, i128))? = none
+  for at, booking in @bookings {
+    if not @could_replace(job, booking) { continue }
+    for window in 0..@capacities.size {
+      if window == booking.window or not @has_room(jobs[booking.job], window) { continue }
+      cost = added_cost(job, jobs[booking.job], booking.window, window)
+      if best is none or (best is some((_, least)) and cost < least) {
+        best = (Shift { booking: at, window }, cost)
+      }
+    }
+  }
+
+  best?.0
 }
 
 fn Schedule.unbook(edit self, at: Size) -> Booking {
@@ -255,36 +257,38 @@ fn Schedule.unbook(edit self, at: Size) -> Booking {
   booking
 }
 
-// Books a job that's left out, by moving another if need be. Returns false if there's no way.
-fn Schedule.let_in(edit self, jobs: [Job], job: Size) -> Bool {
+// Books a job that has no room, by the best shift. Returns false if there's none.
+fn Schedule.book_by_shift(edit self, jobs: [Job], job: Size) -> Bool {
   proved require job < jobs.size and not @is_booked(job) and @is_honest(jobs)
   claim @is_honest(jobs) and @builds_on(old self, jobs)
   claim if result {
     @is_booked(job)
   } else {
-    identical(self, old self) and @turns_away(jobs[job], jobs)
-  }
-
-  for window in 0..@capacities.size {
-    if not @has_room(jobs[job], window) { continue }
-    @try_to_book(jobs, Slot { job, window }, only_kept: false)
-    return true
+    identical(self, old self) and @has_no_shift(jobs[job], jobs)
   }
 
   shift = @best_shift(jobs[job], jobs) else return false
   moved = @unbook(shift.booking)
-  @try_to_book(jobs, Slot { job: moved.job, window: shift.window }, only_kept: false)
+  @try_to_book(jobs, Slot { job: moved.job, window: shift.window })
   prove kept_of(@bookings) == kept_of(old @bookings)
-  @try_to_book(jobs, Slot { job, window: moved.window }, only_kept: false)
+  @try_to_book(jobs, Slot { job, window: moved.window })
   true
 }
 
-// A move can leave room for a job that was turned away earlier, so this goes round until nobody
-// gets in. The largest jobs ask first, to move the most teams.
+// Whether a job is booked, or else has no room as things are and would have none after any shift.
+spec fn Schedule.is_settled(self, job: Int, jobs: [Job]) -> Bool {
+  @is_booked(job)
+    or (jobs.get(job) is some(left_out)
+      and @has_no_room(left_out)
+      and @has_no_shift(left_out, jobs))
+}
+
+// A shift can leave room for a job that had none earlier, so this goes round until nobody gets in.
+// The largest jobs ask first, to move the most teams.
 fn Schedule.make_room(edit self, jobs: [Job]) {
   proved require @is_honest(jobs)
   claim @is_honest(jobs) and @builds_on(old self, jobs)
-  claim every job in 0..jobs.size { @is_booked(job) or @turns_away(jobs[job], jobs) }
+  claim every job in 0..jobs.size { @is_settled(job, jobs) }
 
   largest_first = List.filled_by(jobs.size, job => job).sorted_by(job => -jobs[job].team_count)
   loop {
@@ -293,11 +297,10 @@ fn Schedule.make_room(edit self, jobs: [Job]) {
     var has_changed = false
     for done, job in largest_first {
       invariant @is_honest(jobs) and @builds_on(old self, jobs)
-      invariant has_changed or every asked in largest_first[..done] {
-        @is_booked(asked) or @turns_away(jobs[asked], jobs)
-      }
+      invariant has_changed or every asked in largest_first[..done] { @is_settled(asked, jobs) }
 
-      if not @is_booked(job) and @let_in(jobs, job) { has_changed = true }
+      if @is_booked(job) { continue }
+      if @book_first_fit(jobs, job) or @book_by_shift(jobs, job) { has_changed = true }
     }
 
     if not has_changed { return }
@@ -309,14 +312,12 @@ pub fn book(jobs: [Job], capacities: [Micros], proposal: [Slot], limit: Limit? =
   claim every booking in result.bookings { is_honest(booking, jobs, capacities.size) }
 
   // A job is only left out if none of its windows has room.
-  claim every job in 0..jobs.size {
-    every window in 0..capacities.size {
-      result.is_booked(job) or not result.has_room(jobs[job], window)
-    }
-  }
+  claim every job in 0..jobs.size { result.is_booked(job) or result.has_no_room(jobs[job]) }
 
   // Nor is it if moving one other job would make room.
-  claim every job in 0..jobs.size { result.is_booked(job) or result.is_shut_to(jobs[job], jobs) }
+  claim every job in 0..jobs.size {
+    result.is_booked(job) or result.has_no_shift(jobs[job], jobs)
+  }
 
   // A kept job only loses its place to other kept jobs.
   claim every job in 0..jobs.size {
@@ -343,8 +344,14 @@ pub fn book(jobs: [Job], capacities: [Micros], proposal: [Slot], limit: Limit? =
     team_counts: List.filled(capacities.size, 0),
   }
 
-  schedule.fill(jobs, proposal, only_kept: true)
-  schedule.fill(jobs, proposal, only_kept: false)
+  positions = List.filled_by(jobs.size, job => Size(job))
+  kept = Set.of(positions.filter(job => jobs[job].kept_count > 0))
+  others = Set.of(positions.filter(job => jobs[job].kept_count == 0))
+
+  // The kept jobs have the first pick of the room.
+  schedule.fill(jobs, kept, proposal)
+  prove kept_of(schedule.bookings) == schedule.bookings
+  schedule.fill(jobs, others, proposal)
   schedule.make_room(jobs)
   schedule
 }
