@@ -1,10 +1,12 @@
 // Puts the estimates, the groups and the schedule together.
+part plan_rules
+
 import zone { Zone }
 import ./agreed { Agreed }
 import ./estimates { Copier, Estimate, Micros }
 import ./history { History }
 import ./rehearsals { Rehearsal }
-import ./schedule { Cost, Job, Schedule }
+import ./schedule { Booking, Cost, Job, Schedule }
 import ./search
 import ./trades { Trade }
 import ./windows { Window }
@@ -106,17 +108,7 @@ pub fn make(seen: History, allowed: [Window], terms: Terms, local: Zone) -> Plan
       and every week in outlook.weeks { week.spans(allowed[at].length, terms.lead) }
   }
 
-  // No window is given more estimated copying than it can hold.
-  claim every window in 0..allowed.size {
-    schedule.load(result.schedule.bookings, window) <= allowed[window].length.micros()
-  }
-
-  claim every booking in result.schedule.bookings {
-    booking.time == result.outlooks[booking.window].time_for(result.groups[booking.job])
-      and booking.team_count == result.groups[booking.job].size
-      and booking.is_kept == terms.agreed.keeps_any(result.groups[booking.job])
-  }
-
+  // The estimates and the trades are those of this history, on these terms.
   claim every outlook in result.outlooks {
     every at, team in seen.teams {
       outlook.estimates[at]
@@ -124,114 +116,21 @@ pub fn make(seen: History, allowed: [Window], terms: Terms, local: Zone) -> Plan
     }
   }
 
-  // No team is booked into a window on the strength of unknown hours.
-  claim every booking in result.schedule.bookings {
-    every team in result.groups[booking.job] {
-      estimates.is_well_known(
-        seen.teams[team],
-        result.outlooks[booking.window].weeks,
-        terms.min_weeks,
-      )
-    }
-  }
-
-  // Each team that's yet to move is in one group, which has its regular partners that are too.
-  claim every team in 0..seen.teams.size {
-    result.groups.count(group => group.has(team))
-      == if terms.agreed.moved.has(team) { 0 } else { 1 }
-  }
-
   claim identical(result.trades, trades.in_history(seen, local))
-  claim every group in result.groups {
-    every trade in result.trades {
-      if trade.days.size >= terms.trade_days
-          and not terms.agreed.moved.has(trade.first)
-          and not terms.agreed.moved.has(trade.second) {
-        group.has(trade.first) == group.has(trade.second)
-      }
-    }
-  }
 
-  // No team is booked against an agreed line.
-  claim every booking in result.schedule.bookings {
-    terms.agreed.allows(result.groups[booking.job], allowed[booking.window], local)
-  }
+  // What's booked. plan_rules.stet spells out these rules and the next.
+  claim result.overfills_no_window()
+  claim result.books_groups_in_full(terms.agreed)
+  claim result.books_only_known_windows(seen, terms.min_weeks)
+  claim result.groups_each_team_once(seen, terms.agreed)
+  claim result.keeps_partners_together(terms)
+  claim result.follows_keeps_and_avoids(terms.agreed, local)
+  claim result.keeps_to_limit(terms.agreed)
 
-  claim every window in 0..allowed.size {
-    if terms.agreed.limit is some(most) {
-      schedule.teams_in(result.schedule.bookings, window) <= most
-    }
-  }
-
-  // No group is left out while a window that's known for it, and that the lines allow, has room.
-  claim every job, group in result.groups {
-    every window, outlook in result.outlooks {
-      if outlook.is_known_for(group)
-          and terms.agreed.allows(group, allowed[window], local)
-          and not result.schedule.is_booked(job) {
-        schedule.crowd_out(
-          result.schedule.bookings,
-          window,
-          allowed[window].length.micros(),
-          terms.agreed.limit,
-          outlook.time_for(group),
-          group.size,
-        )
-      }
-    }
-  }
-
-  // Nor is one left out if it could have the place of a group with no keep, and that could use
-  // another window. One or the other would be crowded out.
-  claim every job, group in result.groups {
-    every rival in result.schedule.bookings {
-      every window, outlook in result.outlooks {
-        if not result.schedule.is_booked(job)
-            and result.outlooks[rival.window].is_known_for(group)
-            and terms.agreed.allows(group, allowed[rival.window], local)
-            and not rival.is_kept
-            and window != rival.window
-            and outlook.is_known_for(result.groups[rival.job])
-            and terms.agreed.allows(result.groups[rival.job], allowed[window], local) {
-          schedule.crowd_out(
-            result.schedule.bookings,
-            rival.window,
-            allowed[rival.window].length.micros(),
-            terms.agreed.limit,
-            result.outlooks[rival.window].time_for(group) - rival.time,
-            group.size - rival.team_count,
-          )
-            or schedule.crowd_out(
-              result.schedule.bookings,
-              window,
-              allowed[window].length.micros(),
-              terms.agreed.limit,
-              outlook.time_for(result.groups[rival.job]),
-              rival.team_count,
-            )
-        }
-      }
-    }
-  }
-
-  // If a kept group is left out, it wouldn't fit even if every group with no keep were too.
-  claim every job, group in result.groups {
-    every window, outlook in result.outlooks {
-      if terms.agreed.keeps_any(group)
-          and outlook.is_known_for(group)
-          and terms.agreed.allows(group, allowed[window], local)
-          and not result.schedule.is_booked(job) {
-        schedule.crowd_out(
-          schedule.kept_of(result.schedule.bookings),
-          window,
-          allowed[window].length.micros(),
-          terms.agreed.limit,
-          outlook.time_for(group),
-          group.size,
-        )
-      }
-    }
-  }
+  // What may be left out.
+  claim result.misses_no_room(terms.agreed, local)
+  claim result.misses_no_shift(terms.agreed, local)
+  claim result.puts_kept_groups_first(terms.agreed, local)
 
   // It's only called the best if the search said so.
   claim last search.propose returned found and result.is_best == found.is_best
