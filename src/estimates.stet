@@ -77,14 +77,27 @@ fn is_whole(team: Team, rehearsal: Rehearsal) -> Bool {
 
 // Whether there's time for what the team had left to copy at an opening, and by the end of its
 // hour.
-spec fn Copier.covers(self, time: Int, team: Team, last_copy: Hour, opening: Opening) -> Bool {
+spec fn Copier.covers_opening(
+  self,
+  time: Int,
+  team: Team,
+  last_copy: Hour,
+  opening: Opening,
+) -> Bool {
   time >= @time_for(team.work_in(last_copy, opening.by))
     and time >= @time_for(team.work_in(last_copy, opening.hour, opening.past))
 }
 
+// Whether there's time for what the team had left to copy, whichever time the window opened.
+spec fn Copier.covers(self, time: Int, team: Team, rehearsal: Rehearsal) -> Bool {
+  every opening in [rehearsal.opens, rehearsal.opens_again] {
+    @covers_opening(time, team, rehearsal.last_copy, opening)
+  }
+}
+
 fn left_at(team: Team, last_copy: Hour, opening: Opening, copier: Copier) -> Work {
   require last_copy <= opening.hour
-  claim copier.covers(copier.time_for(result), team, last_copy, opening)
+  claim copier.covers_opening(copier.time_for(result), team, last_copy, opening)
 
   var left = team.work_in(last_copy, opening.by)
 
@@ -100,8 +113,7 @@ fn left_at(team: Team, last_copy: Hour, opening: Opening, copier: Copier) -> Wor
 fn rehearse(team: Team, rehearsal: Rehearsal, copier: Copier) -> Week {
   claim result.is_whole == was_seen(team, rehearsal)
   claim result.time == copier.time_for(result.left)
-  claim copier.covers(result.time, team, rehearsal.last_copy, rehearsal.opens)
-  claim copier.covers(result.time, team, rehearsal.last_copy, rehearsal.opens_again)
+  claim copier.covers(result.time, team, rehearsal)
 
   var left = left_at(team, rehearsal.last_copy, rehearsal.opens, copier)
   if rehearsal.opens_again != rehearsal.opens {
@@ -122,10 +134,7 @@ pub fn estimate(team: Team, weeks: [Rehearsal], copier: Copier, min_weeks: Int) 
   require min_weeks >= 1
   claim (result is :known(_, _)) == is_well_known(team, weeks, min_weeks)
   claim if result is :known(_, worst) {
-    every week in weeks {
-      copier.covers(worst.time, team, week.last_copy, week.opens)
-        and copier.covers(worst.time, team, week.last_copy, week.opens_again)
-    }
+    every week in weeks { copier.covers(worst.time, team, week) }
   }
 
   var shown = List<Week>()

@@ -44,6 +44,10 @@ pub spec fn Rehearsal.spans(self, length: Duration, lead: Duration) -> Bool {
     and (@start + length).micros() <= @closed_by * 1h.micros()
 }
 
+// A rehearsal's exact moments. Its lead begins at `from`, and its window closes at `to`.
+data Moments { from: Moment, opens: Moment, opens_again: Moment, to: Moment }
+  where from <= opens <= opens_again <= to
+
 // The times on the clock that a window and its lead cover.
 data ClockTimes { earliest: LocalTime, last_of_lead: LocalTime, latest: LocalTime }
 
@@ -64,34 +68,56 @@ fn clock_times(window: Window, lead: Duration, local: Zone) -> ClockTimes {
   }
 }
 
-// When the clock first reached a time, and when it last left it behind.
-data Passing { reached: Moment, left: Moment }
+// When the clock first reached a time, and when it was past it for good.
+data Passing { reached: Moment, passed: Moment }
 
 // A LocalTime stands for a millisecond. Returns none if the week is outside the calendar.
 fn passing(wall: LocalTime, weeks_later: Int, local: Zone) -> Passing? {
   match local.to_moment(try wall.plus(168h * weeks_later)) {
-    :unique(moment) => Passing { reached: moment, left: moment + 1ms }
-    :ambiguous(first, second) => Passing { reached: first, left: second + 1ms }
+    :unique(moment) => Passing { reached: moment, passed: moment + 1ms }
+    :ambiguous(first, second) => Passing { reached: first, passed: second + 1ms }
     :skipped(before, _) =>
-      local.next_change(before).map(change => Passing { reached: change, left: change })
+      local.next_change(before).map(change => Passing { reached: change, passed: change })
   }
 }
 
-// The lead and the window last from `from` to `to`, and the lead ends at `start` or at `lead_end`.
-fn rehearsal_at(from: Moment, start: Moment, lead_end: Moment, to: Moment) -> Rehearsal {
-  require from <= start <= lead_end <= to
+// Stretches a rehearsal over the times on the clock that the `real` lead and window cover. That
+// adds nothing unless the clocks change during the one or the other.
+fn Moments.stretched_over(self, real: ClockTimes, weeks_later: Int, local: Zone) -> Moments {
+  claim result.from <= @from and result.opens == @opens and @to <= result.to
 
+  var moments = self
+  if passing(real.earliest, weeks_later, local) is some(earliest) {
+    moments.from = min(moments.from, earliest.reached)
+  }
+
+  if passing(real.latest, weeks_later, local) is some(latest) {
+    moments.to = max(moments.to, latest.passed)
+  }
+
+  // If the clocks went back and repeated the end of the lead, the window could open either time.
+  if passing(real.last_of_lead, weeks_later, local) is some(last_of_lead) {
+    moments.to = max(moments.to, last_of_lead.passed)
+    moments.opens_again = max(moments.opens_again, last_of_lead.passed)
+  }
+
+  moments
+}
+
+fn Moments.in_hours(self) -> Rehearsal {
   // Each end is rounded outward by less than an hour.
-  claim 0 <= from.micros() - result.last_copy * 1h.micros() < 1h.micros()
-  claim 0 <= result.closed_by * 1h.micros() - to.micros() < 1h.micros()
-  claim result.start == start and result.opens.is_at(start) and result.opens_again.is_at(lead_end)
+  claim 0 <= @from.micros() - result.last_copy * 1h.micros() < 1h.micros()
+  claim 0 <= result.closed_by * 1h.micros() - @to.micros() < 1h.micros()
+  claim result.start == @opens
+    and result.opens.is_at(@opens)
+    and result.opens_again.is_at(@opens_again)
 
   Rehearsal {
-    start,
-    last_copy: hours.containing(from),
-    opens: opening_at(start),
-    opens_again: opening_at(lead_end),
-    closed_by: hours.first_from(to),
+    start: @opens,
+    last_copy: hours.containing(@from),
+    opens: opening_at(@opens),
+    opens_again: opening_at(@opens_again),
+    closed_by: hours.first_from(@to),
   }
 }
 
@@ -112,14 +138,12 @@ pub fn of(window: Window, lead: Duration, logged: [Hour], local: Zone) -> List<R
   var found = List<Rehearsal>()
   for week in weeks_to(first, wall.date, local) - 1..=weeks_to(last, wall.date, local) + 1 {
     date = wall.date.plus_days(7 * week) else continue
-    start = match local.to_moment(LocalTime { date, time: wall.time }) {
+    opens = match local.to_moment(LocalTime { date, time: wall.time }) {
       :unique(moment) | :ambiguous(moment, _) | :skipped(_, moment) => moment
     }
 
-    from = min(start - lead, passing(real.earliest, week, local)?.reached else start)
-    lead_end = max(start, passing(real.last_of_lead, week, local)?.left else start)
-    to = max(start + window.length, passing(real.latest, week, local)?.left else start)
-    rehearsal = rehearsal_at(from, start, lead_end, max(lead_end, to))
+    by_length = Moments { from: opens - lead, opens, opens_again: opens, to: opens + window.length }
+    rehearsal = by_length.stretched_over(real, week, local).in_hours()
     if rehearsal.last_copy <= last and first < rehearsal.closed_by { found.push(rehearsal) }
   }
 
