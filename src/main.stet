@@ -7,16 +7,16 @@ import system
 import time
 import zone { Zone }
 import ./activity
-import ./agreed
+import ./agreed { Agreed }
 import ./estimates { Copier }
 import ./evidence
 import ./history { History }
 import ./hours
 import ./journal
-import ./plan { Terms }
+import ./plan { Plan, Terms }
 import ./speed { Speed }
 import ./watcher
-import ./windows
+import ./windows { Window }
 import ./wording
 
 // Measures how team folders change, and picks a window for each one's final copy.
@@ -25,41 +25,45 @@ data Options { command: Command }
 Options is cli.Cli { command as "COMMAND" }
 
 type Command =
-  | watch(share: cli.File, Watch)  // record the changes in each of SHARE's folders, until stopped
-  | hours(Hours)                   // list what changed in each hour
-  | week(Week)                     // draw how each team's folder changes through the week
-  | plan(Plan)                     // propose a window for each team, and show the evidence
+  // record the changes in each of SHARE's folders, until stopped
+  | watch(share: cli.File, WatchOptions)
+  // list what changed in each hour
+  | hours(HoursOptions)
+  // draw how each team's folder changes through the week
+  | week(WeekOptions)
+  // propose a window for each team, and show the evidence
+  | plan(PlanOptions)
 
-data Watch {
+data WatchOptions {
   log: cli.File,           // the folder to keep the log in
   exclude: List<TopName>,  // a folder at the top of SHARE that's no team's, such as lost+found
 }
 
-Watch is cli.Cli { log as "--log FOLDER", exclude as "--exclude NAME" }
+WatchOptions is cli.Cli { log as "--log FOLDER", exclude as "--exclude NAME" }
 
 type TopName = Text where it != "" and not it.has('/'), "must be one name, with no slash"
 
-data Hours {
+data HoursOptions {
   log: cli.File,      // the watcher's log
   since: time.Date?,  // leave out the days before this one
   files: Bool,        // name the files too
 }
 
-Hours is cli.Cli { log as "--log FOLDER", since as "--since DATE" }
+HoursOptions is cli.Cli { log as "--log FOLDER", since as "--since DATE" }
 
-data Week {
+data WeekOptions {
   log: cli.File,      // the watcher's log
   since: time.Date?,  // leave out the days before this one
   quiet: Length?,     // in place of the pictures, list the quiet stretches that last this long
 }
 
-Week is cli.Cli {
+WeekOptions is cli.Cli {
   log as "--log FOLDER"
   since as "--since DATE"
   quiet as "--quiet LENGTH"
 }
 
-data Plan {
+data PlanOptions {
   log: cli.File,  // the watcher's log
   since: time.Date?,  // leave out the days before this one
   windows: cli.File,  // a line for each allowed outage, such as 2027-02-06 22:00 4h
@@ -72,7 +76,7 @@ data Plan {
   keep_lines: Bool,  // print a keep line for each scheduled team, in place of the report
 }
 
-Plan is cli.Cli {
+PlanOptions is cli.Cli {
   log as "--log FOLDER"
   since as "--since DATE"
   windows as "--windows FILE"
@@ -84,7 +88,7 @@ type FileTime = Duration where it >= 0s, "can't be negative"
 type Length = Duration where it > 0s, "must be more than zero"
 type Count = Int where it >= 1
 
-fn watch(share: Path, options: Watch) -> u8 {
+fn watch(share: Path, options: WatchOptions) -> u8 {
   // Nothing is written until the log is known to be outside the share.
   claim before io.make_private_folders(made) {
     last io.is_within(inner, outer) returned false and inner == made and outer == share
@@ -137,12 +141,12 @@ fn load(log: cli.File, since: time.Date?, local: Zone, may_be_empty: Bool = fals
 
 fn print(report: Str) { io.with_stdout(add => add(report)) }
 
-fn print_hours(options: Hours) {
+fn print_hours(options: HoursOptions) {
   local = zone.local(system.time_zone())
   print(activity.by_hour(load(options.log, options.since, local), local, options.files))
 }
 
-fn print_week(options: Week) {
+fn print_week(options: WeekOptions) {
   local = zone.local(system.time_zone())
   seen = load(options.log, options.since, local)
   if options.quiet is some(length) {
@@ -152,16 +156,69 @@ fn print_week(options: Week) {
   }
 }
 
-fn read_agreed(file: cli.File?) -> List<agreed.Line> {
-  agreed.parse(io.read((file else return []).path()))
+// What's wrong with the windows or the agreed file.
+data BadFile { message: LogLine }
+
+fn bad_line(file: cli.File, number: Int, mistake: LogLine) -> BadFile {
+  BadFile { message: "moving-hour: {file}, line {number}: {mistake}" }
 }
 
-fn refuse(file: cli.File?, bad: agreed.BadLine) -> u8 {
-  name = file else panic("the line came from a file")
-  io.report(2, "moving-hour: {name}, line {bad.number}: {bad.mistake.message}")
+// Skips the windows that have begun, with a warning.
+fn read_windows(file: cli.File, local: Zone) -> List<Window> {
+  listed = windows.parse(io.read_text(file.path()), local) catch windows.BadLine(e) {
+    fail bad_line(file, e.number, e.mistake.message)
+  }
+
+  now = Clock.now()
+  for window in listed.filter(window => window.start < now) {
+    io.print_error("moving-hour: skipping {wording.moment(local, window.start)}, which has passed")
+  }
+
+  to_come = listed.filter(window => window.start >= now)
+  if to_come.is_empty() {
+    fail BadFile { message: "moving-hour: {file} has no windows to come" }
+  }
+
+  to_come
 }
 
-fn print_plan(options: Plan) -> u8 {
+// The agreed lines come before the log, since it may have no folders left once a team has moved.
+fn load_with_agreed(
+  file: cli.File,
+  options: PlanOptions,
+  to_come: [Window],
+  local: Zone,
+) -> (History, Agreed) {
+  {
+    lines = agreed.parse(io.read(file.path()))
+    has_any_moved = lines.any(line => line.rule is :moved(_))
+    seen = load(options.log, options.since, local, may_be_empty: has_any_moved)
+    agreement = agreed.resolve(lines, seen, to_come, local)
+    (seen, agreement)
+  } catch agreed.BadLine(e) {
+    fail bad_line(file, e.number, e.mistake.message)
+  }
+}
+
+fn PlanOptions.terms(self, take agreement: Agreed) -> Terms {
+  Terms {
+    copier: Copier { bytes_per_second: @speed.bytes_per_second, per_file: @per_file },
+    lead: @lead,
+    min_weeks: @weeks,
+    trade_days: @trade_days,
+    agreed: agreement,
+  }
+}
+
+// The lines are for a file, so the warning that the report would have goes to standard error.
+fn print_keep_lines(made: Plan, seen: History, local: Zone) {
+  print(evidence.keep_lines(made, seen, local))
+  if not made.is_best {
+    io.print_error("moving-hour: the search was cut short, so there may be a better schedule")
+  }
+}
+
+fn print_plan(options: PlanOptions) -> u8 {
   // The plan is made on the terms that were asked for, and from the days that were asked for.
   claim before plan.make(_, _, asked, _) {
     asked.copier.bytes_per_second == options.speed.bytes_per_second
@@ -169,55 +226,26 @@ fn print_plan(options: Plan) -> u8 {
       and asked.lead == options.lead
       and asked.min_weeks == options.weeks
       and asked.trade_days == options.trade_days
-      and last agreed.resolve returned found
-      and identical(asked.agreed, found)
+      and if options.agreed is none {
+        identical(asked.agreed, Agreed {})
+      } else {
+        last agreed.resolve returned found and identical(asked.agreed, found)
+      }
   }
 
   claim before load(_, since, _, _) { since == options.since }
 
   local = zone.local(system.time_zone())
-  var allowed = windows.parse(
-    io.read_text(options.windows.path()),
-    local,
-  ) catch windows.BadLine(e) {
-    return io.report(2, "moving-hour: {options.windows}, line {e.number}: {e.mistake.message}")
+  to_come = read_windows(options.windows, local)
+  (seen, agreement) = match options.agreed {
+    some(file) => load_with_agreed(file, options, to_come, local)
+    none => (load(options.log, options.since, local), Agreed {})
   }
 
-  now = Clock.now()
-  for window in allowed {
-    if window.start < now {
-      io.print_error(
-        "moving-hour: skipping {wording.moment(local, window.start)}, which has passed"
-      )
-    }
-  }
-
-  allowed.retain(window => window.start >= now)
-  if allowed.is_empty() {
-    return io.report(2, "moving-hour: {options.windows} has no windows to come")
-  }
-
-  lines = read_agreed(options.agreed) catch agreed.BadLine(e) { return refuse(options.agreed, e) }
-  has_begun = lines.any(line => line.rule is :moved(_))
-  seen = load(options.log, options.since, local, may_be_empty: has_begun)
-  agreement = agreed.resolve(lines, seen, allowed, local) catch e {
-    return refuse(options.agreed, e)
-  }
-
-  terms = Terms {
-    copier: Copier { bytes_per_second: options.speed.bytes_per_second, per_file: options.per_file },
-    lead: options.lead,
-    min_weeks: options.weeks,
-    trade_days: options.trade_days,
-    agreed: agreement,
-  }
-
-  made = plan.make(seen, allowed, terms, local)
+  terms = options.terms(agreement)
+  made = plan.make(seen, to_come, terms, local)
   if options.keep_lines {
-    print(evidence.keep_lines(made, seen, local))
-    if not made.is_best {
-      io.print_error("moving-hour: the search was cut short, so there may be a better schedule")
-    }
+    print_keep_lines(made, seen, local)
   } else {
     print(evidence.of(made, seen, terms, local))
   }
@@ -238,5 +266,10 @@ fn run(command: Command) -> u8 {
 
 fn main() -> u8 {
   options = cli.read<Options>("moving-hour") catch e { return cli.report(e) }
-  run(options.command) catch e { io.report(1, "moving-hour: {e}") }
+  run(options.command) catch e {
+    match e {
+      BadFile(bad) => io.report(2, bad.message)
+      else => io.report(1, "moving-hour: {e}")
+    }
+  }
 }
